@@ -1,5 +1,16 @@
-// Short ways for the tests to write lengths.
+// Short ways for the tests to write lengths and charts.
+import ./chart { Chart, Interpolation }
 import ./units { Length, LengthAmount }
 
 pub fn meters(amount: LengthAmount) -> Length { Length { amount, unit: :m } }
 pub fn feet(amount: LengthAmount) -> Length { Length { amount, unit: :ft } }
+
+// As in a real chart, the capacity doesn't always fall as the boom or the radius grows.
+pub fn sample_chart(interpolation: Interpolation) -> Chart {
+  var chart = Chart.new("sample", :t, interpolation, [meters(10), meters(20), meters(30)])
+  chart.add_row(meters(3), [50, 30, none])
+  chart.add_row(meters(5), [32, 28, 14])
+  chart.add_row(meters(8), [17, 18, 15])
+  chart.add_row(meters(12), [none, 9, 8])
+  chart
+}

@@ -1,0 +1,123 @@
+// Finds a chart's capacity at a boom length and a radius, before any deduction.
+import ./axis { Bracket }
+import ./chart { Cell, Chart }
+import ./units { Length, WeightAmount }
+
+pub data Entry { boom: Length, radius: Length, capacity: Cell }
+
+pub type Method =
+  | listed           // The lift is exactly on an entry.
+  | lowest_neighbor  // It's between entries, and gets the lowest.
+
+// The capacity is in the chart's weight unit. There are one, two or four entries.
+pub data Rating { capacity: WeightAmount, method: Method, entries: List<Entry> }
+
+// Why a chart gives no capacity.
+pub type Unrated =
+  | boom_outside
+  | radius_outside
+  | blank(neighbors: List<Entry>)  // At least one of them is blank.
+
+pub spec fn is_outside(chart: Chart, boom: Length, radius: Length) -> Bool {
+  chart.booms.is_outside(boom) or chart.radii.is_outside(radius)
+}
+
+// Whether a neighboring entry is blank.
+pub spec fn needs_blank(chart: Chart, boom: Length, radius: Length) -> Bool {
+  any row in 0..chart.rows.size {
+    any column in 0..chart.booms.marks.size {
+      is_neighbor(chart, boom, radius, row, column) and chart.rows[row][column] is none
+    }
+  }
+}
+
+spec fn is_neighbor(chart: Chart, boom: Length, radius: Length, row: Int, column: Int) -> Bool {
+  chart.radii.is_neighbor(row, radius) and chart.booms.is_neighbor(column, boom)
+}
+
+// Whether the entries are all of the neighbors, as the chart has them, and no others.
+pub spec fn are_neighbors(entries: [Entry], chart: Chart, boom: Length, radius: Length) -> Bool {
+  (every row in 0..chart.rows.size {
+    every column in 0..chart.booms.marks.size {
+      if is_neighbor(chart, boom, radius, row, column) {
+        any entry in entries { is_entry(entry, chart, row, column) }
+      }
+    }
+  })
+    and (every entry in entries {
+      any row in 0..chart.rows.size {
+        any column in 0..chart.booms.marks.size {
+          is_neighbor(chart, boom, radius, row, column) and is_entry(entry, chart, row, column)
+        }
+      }
+    })
+}
+
+spec fn is_entry(entry: Entry, chart: Chart, row: Int, column: Int) -> Bool {
+  entry.radius == chart.radii.marks[row]
+    and entry.boom == chart.booms.marks[column]
+    and entry.capacity == chart.rows[row][column]
+}
+
+pub spec fn is_lowest(capacity: WeightAmount, entries: [Entry]) -> Bool {
+  (any entry in entries { entry.capacity == capacity })
+    and every entry in entries { entry.capacity is some(listed) and capacity <= listed }
+}
+
+pub fn rate(chart: Chart, boom: Length, radius: Length) -> Rating {
+  claim fails == (is_outside(chart, boom, radius) or needs_blank(chart, boom, radius))
+  claim if succeeds { are_neighbors(result.entries, chart, boom, radius) }
+  claim if succeeds { is_lowest(result.capacity, result.entries) }
+
+  columns = chart.booms.bracket(boom) else fail Unrated.boom_outside
+  rows = chart.radii.bracket(radius) else fail Unrated.radius_outside
+  entries = entries_in(chart, rows, columns)
+  corners = corners_of(chart, rows, columns) else fail Unrated.blank(entries)
+
+  method: Method = if entries.size == 1 { :listed } else { :lowest_neighbor }
+  Rating { capacity: corners.lowest(), method, entries }
+}
+
+fn entry_at(chart: Chart, row: Int, column: Int) -> Entry {
+  Entry {
+    boom: chart.booms.marks[column],
+    radius: chart.radii.marks[row],
+    capacity: chart.rows[row][column],
+  }
+}
+
+// Lists each neighbor once, in the chart's order.
+fn entries_in(chart: Chart, rows: Bracket, columns: Bracket) -> List<Entry> {
+  has_two_rows = rows.low != rows.high
+  has_two_columns = columns.low != columns.high
+
+  var entries: List<Entry> = [entry_at(chart, rows.low, columns.low)]
+  if has_two_columns { entries.push(entry_at(chart, rows.low, columns.high)) }
+  if has_two_rows { entries.push(entry_at(chart, rows.high, columns.low)) }
+  if has_two_rows and has_two_columns { entries.push(entry_at(chart, rows.high, columns.high)) }
+  entries
+}
+
+// The capacities around a lift, at the near and far radius, for the short and long boom. If the
+// lift is exactly on a row or a column, both sides are the same.
+data Corners {
+  near_short: WeightAmount,
+  near_long: WeightAmount,
+  far_short: WeightAmount,
+  far_long: WeightAmount,
+}
+
+// Returns none if any of them is blank.
+fn corners_of(chart: Chart, rows: Bracket, columns: Bracket) -> Corners? {
+  Corners {
+    near_short: try chart.rows[rows.low][columns.low],
+    near_long: try chart.rows[rows.low][columns.high],
+    far_short: try chart.rows[rows.high][columns.low],
+    far_long: try chart.rows[rows.high][columns.high],
+  }
+}
+
+// Any corner may be the lowest, since a longer boom often carries more at the same radius.
+fn Corners.lowest(self) -> WeightAmount {
+  min(min(@near_short, @near_long), min(@far_short, @far_long))
+}
