@@ -1,5 +1,5 @@
 // One side of a load chart: its boom lengths, or its radii.
-import ./units { Length }
+import ./units { ExactLength, Length }
 
 // The lengths that have entries are called marks.
 pub type Axis { pub readonly marks: List<Length> = [] }
@@ -8,7 +8,10 @@ pub type Axis { pub readonly marks: List<Length> = [] }
   }
 
 // The indexes of the marks on either side of a length. They're equal if it's exactly on a mark.
-pub data Bracket { low: Size, high: Size }
+pub data Bracket { low: Size, high: Size, position: Position }
+
+// How far a length is from the low mark to the high one, as the exact fraction offset / span.
+pub data Position { offset: ExactLength = 0, span: ExactLength = 1 } where offset < span
 
 pub fn Axis.new() -> Axis { Axis {} }
 
@@ -45,9 +48,21 @@ pub fn Axis.bracket(self, length: Length) -> Bracket? {
     }
   }
 
+  claim if result is some(found) {
+    start = @marks[found.low].exact()
+    found.position.offset == length.exact() - start
+      and (found.low == found.high or found.position.span == @marks[found.high].exact() - start)
+  }
+
   high = @marks.partition_point(mark => mark.exact() < length.exact())
   if high == @marks.size { return none }
-  if @marks[high].exact() == length.exact() { return Bracket { low: high, high } }
+  if @marks[high].exact() == length.exact() {
+    return Bracket { low: high, high, position: Position {} }
+  }
+
   if high == 0 { return none }
-  Bracket { low: high - 1, high }
+
+  start = @marks[high - 1].exact()
+  position = Position { offset: length.exact() - start, span: @marks[high].exact() - start }
+  Bracket { low: high - 1, high, position }
 }

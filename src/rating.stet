@@ -1,6 +1,7 @@
 // Finds a chart's capacity at a boom length and a radius, before any deduction.
 import ./axis { Bracket }
 import ./chart { Cell, Chart }
+import ./corners { Corners }
 import ./units { Length, WeightAmount }
 
 pub data Entry { boom: Length, radius: Length, capacity: Cell }
@@ -8,6 +9,7 @@ pub data Entry { boom: Length, radius: Length, capacity: Cell }
 pub type Method =
   | listed           // The lift is exactly on an entry.
   | lowest_neighbor  // It's between entries, and gets the lowest.
+  | interpolated     // It's between entries, and the chart permits an estimate.
 
 // The capacity is in the chart's weight unit. There are one, two or four entries.
 pub data Rating { capacity: WeightAmount, method: Method, entries: List<Entry> }
@@ -64,18 +66,56 @@ pub spec fn is_lowest(capacity: WeightAmount, entries: [Entry]) -> Bool {
     and every entry in entries { entry.capacity is some(listed) and capacity <= listed }
 }
 
+// Whether the capacity is the neighbors' bilinear interpolation, rounded down.
+pub spec fn is_estimate(
+  capacity: WeightAmount,
+  chart: Chart,
+  boom: Length,
+  radius: Length,
+) -> Bool {
+  chart.booms.bracket(boom) is some(columns)
+    and chart.radii.bracket(radius) is some(rows)
+    and chart.rows[rows.low][columns.low] is some(near_short)
+    and chart.rows[rows.low][columns.high] is some(near_long)
+    and chart.rows[rows.high][columns.low] is some(far_short)
+    and chart.rows[rows.high][columns.high] is some(far_long)
+    and Corners { near_short, near_long, far_short, far_long }.interpolates_to(
+      capacity, columns.position, rows.position,
+    )
+}
+
 pub fn rate(chart: Chart, boom: Length, radius: Length) -> Rating {
   claim fails == (is_outside(chart, boom, radius) or needs_blank(chart, boom, radius))
   claim if succeeds { are_neighbors(result.entries, chart, boom, radius) }
-  claim if succeeds { is_lowest(result.capacity, result.entries) }
+  claim if succeeds {
+    match chart.interpolation {
+      :forbidden => is_lowest(result.capacity, result.entries)
+      :permitted => is_estimate(result.capacity, chart, boom, radius)
+    }
+  }
+
+  // However it's found, a capacity is never more than the chart gives for some neighbor.
+  claim if succeeds {
+    any entry in result.entries { entry.capacity is some(listed) and result.capacity <= listed }
+  }
 
   columns = chart.booms.bracket(boom) else fail Unrated.boom_outside
   rows = chart.radii.bracket(radius) else fail Unrated.radius_outside
   entries = entries_in(chart, rows, columns)
   corners = corners_of(chart, rows, columns) else fail Unrated.blank(entries)
 
-  method: Method = if entries.size == 1 { :listed } else { :lowest_neighbor }
-  Rating { capacity: corners.lowest(), method, entries }
+  if entries.size == 1 {
+    return Rating { capacity: corners.near_short, method: :listed, entries }
+  }
+
+  match chart.interpolation {
+    :forbidden => Rating { capacity: corners.lowest(), method: :lowest_neighbor, entries }
+    :permitted => Rating {
+      capacity: corners.interpolated(columns.position, rows.position),
+      method: :interpolated,
+      entries,
+    }
+  }
 }
 
 fn entry_at(chart: Chart, row: Int, column: Int) -> Entry {
@@ -98,15 +138,6 @@ fn entries_in(chart: Chart, rows: Bracket, columns: Bracket) -> List<Entry> {
   entries
 }
 
-// The capacities around a lift, at the near and far radius, for the short and long boom. If the
-// lift is exactly on a row or a column, both sides are the same.
-data Corners {
-  near_short: WeightAmount,
-  near_long: WeightAmount,
-  far_short: WeightAmount,
-  far_long: WeightAmount,
-}
-
 // Returns none if any of them is blank.
 fn corners_of(chart: Chart, rows: Bracket, columns: Bracket) -> Corners? {
   Corners {
@@ -115,9 +146,4 @@ fn corners_of(chart: Chart, rows: Bracket, columns: Bracket) -> Corners? {
     far_short: try chart.rows[rows.high][columns.low],
     far_long: try chart.rows[rows.high][columns.high],
   }
-}
-
-// Any corner may be the lowest, since a longer boom often carries more at the same radius.
-fn Corners.lowest(self) -> WeightAmount {
-  min(min(@near_short, @near_long), min(@far_short, @far_long))
 }

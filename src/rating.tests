@@ -5,8 +5,12 @@ fn lowest_at(boom: LengthAmount, radius: LengthAmount) -> WeightAmount {
   rate(sample_chart(:forbidden), meters(boom), meters(radius)).capacity
 }
 
+fn estimate_at(boom: LengthAmount, radius: LengthAmount) -> WeightAmount {
+  rate(sample_chart(:permitted), meters(boom), meters(radius)).capacity
+}
+
 test "a lift on an entry uses that entry alone, even beside a blank" {
-  rating = rate(sample_chart(:forbidden), meters(20), meters(3))
+  rating = rate(sample_chart(each(:forbidden, :permitted)), meters(20), meters(3))
   entry = Entry { boom: meters(20), radius: meters(3), capacity: 30 }
   expect rating == Rating { capacity: 30, method: :listed, entries: [entry] }
 }
@@ -26,8 +30,26 @@ test lowest_at {
   25, 12    => 8
 }
 
+test estimate_at {
+  10, 4   => 41
+  12.5, 3 => 45
+  15, 4   => 35
+  20, 6   => 24.666  // Two thirds is rounded down.
+  12, 6   => 26.533
+  30, 6   => 14.333  // The capacity is rising here.
+}
+
+test "the largest chart interpolates without overflow" {
+  most: WeightAmount = 999_999_999.999
+  var chart = Chart.new("largest", :t, :permitted, [meters(0), meters(99_999.999)])
+  chart.add_row(meters(0), [most, most])
+  chart.add_row(meters(99_999.999), [most, most])
+  rating = rate(chart, meters(0.001), feet(99_999.999))
+  expect rating.capacity == most and rating.method == :interpolated
+}
+
 test "a lift outside the chart has no capacity" {
-  chart = sample_chart(:forbidden)
+  chart = sample_chart(each(:forbidden, :permitted))
   expect rate(
     chart,
     each(meters(9.999), meters(30.001), feet(32.808)),
@@ -44,5 +66,5 @@ test "a lift on or next to a blank entry has no capacity" {
     (meters(19.999), meters(8.001)),
   )
 
-  expect rate(sample_chart(:forbidden), boom, radius) fails :blank(_)
+  expect rate(sample_chart(each(:forbidden, :permitted)), boom, radius) fails :blank(_)
 }
