@@ -25,7 +25,10 @@ pub fn Corners.interpolated(self, boom: Position, radius: Position) -> WeightAmo
   near = blend(@near_short.units, @near_long.units, boom)
   far = blend(@far_short.units, @far_long.units, boom)
   area = i128(boom.span) * radius.span
-  Figure.units(Int(blend(near, far, radius) / area))
+  total = blend(near, far, radius)
+  prove 0 <= near <= 999_999_999_999 * boom.span and 0 <= far <= 999_999_999_999 * boom.span
+  prove 0 <= total <= 999_999_999_999 * area
+  Figure.units(Int(total / area))
 }
 
 // Returns the weighted average of two values, times the position's span.

@@ -1,9 +1,10 @@
-// Short ways for the tests to write lengths and charts.
+// Short ways for the tests to write lengths, weights and charts.
 import ./chart { Chart, Interpolation }
-import ./units { Length, LengthAmount }
+import ./units { Length, LengthAmount, Weight }
 
 pub fn meters(amount: LengthAmount) -> Length { Length { amount, unit: :m } }
 pub fn feet(amount: LengthAmount) -> Length { Length { amount, unit: :ft } }
+pub fn weight(text: Str) -> Weight { Weight.read(text) else panic("{text} isn't a weight") }
 
 // As in a real chart, the capacity doesn't always fall as the boom or the radius grows.
 pub fn sample_chart(interpolation: Interpolation) -> Chart {

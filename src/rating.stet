@@ -38,7 +38,7 @@ spec fn is_neighbor(chart: Chart, boom: Length, radius: Length, row: Int, column
 }
 
 // Whether the entries are all of the neighbors, as the chart has them, and no others.
-pub spec fn are_neighbors(entries: [Entry], chart: Chart, boom: Length, radius: Length) -> Bool {
+spec fn are_neighbors(entries: [Entry], chart: Chart, boom: Length, radius: Length) -> Bool {
   (every row in 0..chart.rows.size {
     every column in 0..chart.booms.marks.size {
       if is_neighbor(chart, boom, radius, row, column) {
@@ -61,18 +61,13 @@ spec fn is_entry(entry: Entry, chart: Chart, row: Int, column: Int) -> Bool {
     and entry.capacity == chart.rows[row][column]
 }
 
-pub spec fn is_lowest(capacity: WeightAmount, entries: [Entry]) -> Bool {
+spec fn is_lowest(capacity: WeightAmount, entries: [Entry]) -> Bool {
   (any entry in entries { entry.capacity == capacity })
     and every entry in entries { entry.capacity is some(listed) and capacity <= listed }
 }
 
 // Whether the capacity is the neighbors' bilinear interpolation, rounded down.
-pub spec fn is_estimate(
-  capacity: WeightAmount,
-  chart: Chart,
-  boom: Length,
-  radius: Length,
-) -> Bool {
+spec fn is_estimate(capacity: WeightAmount, chart: Chart, boom: Length, radius: Length) -> Bool {
   chart.booms.bracket(boom) is some(columns)
     and chart.radii.bracket(radius) is some(rows)
     and chart.rows[rows.low][columns.low] is some(near_short)
@@ -84,15 +79,17 @@ pub spec fn is_estimate(
     )
 }
 
+// Whether a rating comes from the lift's neighbors, in the way that the chart allows.
+pub spec fn follows_chart(rating: Rating, chart: Chart, boom: Length, radius: Length) -> Bool {
+  are_neighbors(rating.entries, chart, boom, radius) and match chart.interpolation {
+    :forbidden => is_lowest(rating.capacity, rating.entries)
+    :permitted => is_estimate(rating.capacity, chart, boom, radius)
+  }
+}
+
 pub fn rate(chart: Chart, boom: Length, radius: Length) -> Rating {
   claim fails == (is_outside(chart, boom, radius) or needs_blank(chart, boom, radius))
-  claim if succeeds { are_neighbors(result.entries, chart, boom, radius) }
-  claim if succeeds {
-    match chart.interpolation {
-      :forbidden => is_lowest(result.capacity, result.entries)
-      :permitted => is_estimate(result.capacity, chart, boom, radius)
-    }
-  }
+  claim if succeeds { follows_chart(result, chart, boom, radius) }
 
   // However it's found, a capacity is never more than the chart gives for some neighbor.
   claim if succeeds {

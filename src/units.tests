@@ -1,5 +1,6 @@
+import ./helpers { weight }
+
 fn length(text: Str) -> Length { Length.read(text) else panic("that's a length") }
-fn weight(text: Str) -> Weight { Weight.read(text) else panic("that's a weight") }
 
 test "lengths in different units compare exactly" {
   expect length("10ft").exact() == length("3.048m").exact()

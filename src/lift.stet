@@ -1,0 +1,88 @@
+// Checks a lift against a load chart. `assess` is the library's main call.
+import ./chart { Chart }
+import ./rating { Rating, Unrated }
+import ./units { Figure, Length, Weight, WeightUnit, mass }
+
+// The hook and the rigging have no defaults, so that a caller can't forget them.
+pub data Lift { boom: Length, radius: Length, load: Weight, hook: Weight, rigging: Weight }
+
+pub type Verdict =
+  | accepted(Assessment)
+  | overloaded(Assessment)  // Refused, since the margin is negative.
+  | unrated(Unrated)        // Refused, since the chart gives no capacity there.
+
+// The arithmetic behind a verdict. Every figure is in the chart's weight unit, and is already
+// rounded against the lift, so they add up exactly as they're printed.
+pub data Assessment {
+  unit: WeightUnit,
+  rating: Rating,
+  hook: Figure,
+  rigging: Figure,
+  net_capacity: Figure,  // the rating's capacity, less the hook and the rigging
+  load: Figure,
+  margin: Figure,  // the net capacity, less the load
+}
+
+pub fn Verdict.is_accepted(self) -> Bool { self is :accepted(_) }
+
+pub fn assess(chart: Chart, lift: Lift) -> Verdict {
+  claim never panics
+
+  // A lift goes unrated just when it's outside the chart or depends on a blank entry.
+  claim (result is :unrated(_))
+    == (rating.is_outside(chart, lift.boom, lift.radius)
+      or rating.needs_blank(chart, lift.boom, lift.radius))
+
+  // Any other lift gets the chart's rating, and is accepted just when its margin isn't negative.
+  claim if result is :accepted(found) | :overloaded(found) {
+    rating.follows_chart(found.rating, chart, lift.boom, lift.radius)
+      and adds_up(found, chart, lift)
+      and result.is_accepted() == (found.margin >= 0)
+  }
+
+  // The margin is never overstated, and rounding the three weights costs less than 0.003 of it.
+  claim if result is :accepted(found) | :overloaded(found) {
+    spare = mass(found.rating.capacity, chart.weight_unit) - hanging_mass(lift)
+    0 <= spare - mass(found.margin, chart.weight_unit) < mass(0.003, chart.weight_unit)
+  }
+
+  // An accepted lift never weighs more than the chart lists for some neighboring entry. Unless the
+  // chart permits interpolation, that's so for every one.
+  claim if result is :accepted(found) {
+    (any entry in found.rating.entries { bears(entry, chart, lift) })
+      and (chart.interpolation == :permitted
+        or every entry in found.rating.entries { bears(entry, chart, lift) })
+  }
+
+  rated = rating.rate(chart, lift.boom, lift.radius) catch reason { return :unrated(reason) }
+
+  unit = chart.weight_unit
+  hook = lift.hook.rounded_up(unit)
+  rigging = lift.rigging.rounded_up(unit)
+  load = lift.load.rounded_up(unit)
+  net_capacity = rated.capacity - hook - rigging
+  margin = net_capacity - load
+
+  assessment = Assessment { unit, rating: rated, hook, rigging, net_capacity, load, margin }
+  if margin >= 0 { :accepted(assessment) } else { :overloaded(assessment) }
+}
+
+// All that hangs from the boom, with no rounding.
+spec fn hanging_mass(lift: Lift) -> Int {
+  mass(lift.load.amount, lift.load.unit)
+    + mass(lift.hook.amount, lift.hook.unit)
+    + mass(lift.rigging.amount, lift.rigging.unit)
+}
+
+spec fn bears(entry: rating.Entry, chart: Chart, lift: Lift) -> Bool {
+  entry.capacity is some(listed) and hanging_mass(lift) <= mass(listed, chart.weight_unit)
+}
+
+spec fn adds_up(found: Assessment, chart: Chart, lift: Lift) -> Bool {
+  found.unit == chart.weight_unit
+    and found.hook == lift.hook.rounded_up(found.unit)
+    and found.rigging == lift.rigging.rounded_up(found.unit)
+    and found.load == lift.load.rounded_up(found.unit)
+    and found.net_capacity == found.rating.capacity - found.hook - found.rigging
+    and found.margin == found.net_capacity - found.load
+}
