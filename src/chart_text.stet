@@ -1,0 +1,139 @@
+// Reads a chart from text. README.md describes the format, and charts/ has examples.
+import ./chart { Cell, Chart, Interpolation, LayoutError }
+import ./units { Length, LengthUnit, WeightUnit }
+
+// The first word of the table, which is followed by the boom lengths.
+const heading = "radius/boom"
+
+// `line` counts from 1. It's none if the text ended too soon.
+pub data ParseError { line: Int?, problem: Problem }
+
+pub type Problem =
+  | not_a_setting
+  | unknown_setting(Text)
+  | repeated_setting(Text)
+  | missing_setting(Text)
+  | bad_setting(value: Text, choices: Text)
+  | bad_length(Text)
+  | bad_capacity(Text)
+  | layout(LayoutError)
+  | no_booms
+  | no_table
+  | no_rows
+
+// What the lines above the table have said so far.
+data Settings {
+  name: Text? = none,
+  length_unit: LengthUnit? = none,
+  weight_unit: WeightUnit? = none,
+  interpolation: Interpolation? = none,
+}
+
+type Stage = in_settings(Settings) | in_table(Chart, LengthUnit)
+
+pub fn parse(text: Str) -> Chart fails ParseError {
+  var stage: Stage = :in_settings(Settings {})
+  for index, line in text.lines() {
+    if line.is_blank() or line.trim_start().starts_with("#") { continue }
+    stage.read_line(line) catch problem { fail ParseError { line: index + 1, problem } }
+  }
+
+  :in_table(table_read, _) = take stage else fail ParseError { line: none, problem: :no_table }
+  if table_read.rows.is_empty() { fail ParseError { line: none, problem: :no_rows } }
+  table_read
+}
+
+fn Stage.read_line(edit self, line: Str) fails Problem {
+  words = line.words().list()
+  match edit self {
+    :in_settings(settings) => if words[0] == heading {
+      self = start_table(settings, words[1..])
+    } else {
+      settings.read_line(line)
+    }
+    :in_table(so_far, length_unit) => {
+      radius = read_length(words[0], length_unit)
+      cells = words[1..].map(read_cell)
+      so_far.add_row(radius, cells) catch e { fail :layout(e) }
+    }
+  }
+}
+
+fn Settings.read_line(edit self, line: Str) fails Problem {
+  (before, some(after)) = line.cut(':') else fail :not_a_setting
+  key = before.trim()
+  value = after.trim()
+  match key {
+    "name" => set_once(edit @name, key, Text(value))
+    "length unit" => {
+      unit = LengthUnit.from_name(value) else fail :bad_setting(value, "m or ft")
+      set_once(edit @length_unit, key, unit)
+    }
+    "weight unit" => {
+      unit = WeightUnit.from_name(value) else fail :bad_setting(value, "kg, t or lb")
+      set_once(edit @weight_unit, key, unit)
+    }
+    "interpolation" => {
+      choice =
+        Interpolation.from_name(value) else fail :bad_setting(value, "permitted or forbidden")
+      set_once(edit @interpolation, key, choice)
+    }
+    else => fail :unknown_setting(key)
+  }
+}
+
+fn set_once<T: Owned>(edit setting: T?, key: Str, take value: T) fails Problem {
+  if setting is not none { fail :repeated_setting(key) }
+  setting = value
+}
+
+fn start_table(settings: Settings, boom_words: [Str]) -> Stage fails Problem {
+  length_unit = settings.length_unit else fail :missing_setting("length unit")
+  weight_unit = settings.weight_unit else fail :missing_setting("weight unit")
+  interpolation = settings.interpolation else :forbidden  // Permission has to be express.
+  if boom_words.is_empty() { fail :no_booms }
+
+  booms = boom_words.map(word => read_length(word, length_unit))
+  empty = Chart.new(settings.name else "", weight_unit, interpolation, booms) catch e {
+    fail :layout(e)
+  }
+
+  :in_table(empty, length_unit)
+}
+
+fn read_length(word: Str, unit: LengthUnit) -> Length fails Problem {
+  amount = units.read_length_amount(word) else fail :bad_length(word)
+  Length { amount, unit }
+}
+
+// A blank has to be written out, or a missing entry would shift the others to the wrong booms.
+fn read_cell(word: Str) -> Cell fails Problem {
+  if word == "-" { return none }
+  capacity = units.read_weight_amount(word) else fail :bad_capacity(word)
+  capacity
+}
+
+pub ParseError is Shown {
+  fn text(self) -> Text {
+    if @line is some(number) { "line {number}: {@problem}" } else { "{@problem}" }
+  }
+}
+
+pub Problem is Shown {
+  fn text(self) -> Text {
+    match self {
+      :not_a_setting => "expected a setting such as \"weight unit: t\", or \"{heading}\""
+      :unknown_setting(key) => "there's no setting named \"{key}\""
+      :repeated_setting(key) => "\"{key}\" is set twice"
+      :missing_setting(key) => "\"{key}\" has to be set above the table"
+      :bad_setting(value, choices) => "expected {choices}, but found \"{value}\""
+      :bad_length(word) =>
+        "\"{word}\" isn't a length: write a number under 100000 with up to 3 decimals"
+      :bad_capacity(word) => "\"{word}\" isn't a capacity: write a number under 1000000000 with up to 3 decimals, or - for a blank"
+      :layout(error) => "{error}"
+      :no_booms => "expected boom lengths after \"{heading}\""
+      :no_table => "there's no table: expected a line that begins with \"{heading}\""
+      :no_rows => "the table has no rows"
+    }
+  }
+}

@@ -1,0 +1,83 @@
+import ./helpers { feet, sample_chart }
+
+const us_chart: [u8] = embed "../charts/us.chart"
+const units_lines = "length unit: m\nweight unit: t\n"
+
+test "a chart is read with its settings, axes and blanks" {
+  text = """
+    # A comment
+    name: sample
+    weight unit: t
+    length unit: m
+    interpolation: permitted
+
+    radius/boom  10  20  30
+    3            50  30  -
+    5            32  28  14
+      # Another
+    8            17  18  15
+    12           -   9   8
+    """
+
+  expect parse(text) == sample_chart(:permitted)
+
+  // The same, as saved on Windows, and as pasted from a spreadsheet.
+  expect parse("\u{feff}" + text.replace("\n", "\r\n")) == sample_chart(:permitted)
+  expect parse(text.replace("  ", "\t")) == sample_chart(:permitted)
+}
+
+test "a chart can be in feet and pounds" {
+  us = parse(us_chart.utf8() else panic("the example is text"))
+  expect us.weight_unit == :lb and us.booms.marks == [feet(60), feet(80), feet(100)]
+}
+
+test "a chart that doesn't permit interpolation in so many words forbids it" {
+  line = each("", "interpolation: forbidden", "# interpolation: permitted")
+  expect parse("{units_lines}{line}\nradius/boom 10\n3 50").interpolation == :forbidden
+}
+
+fn mistake_in(text: Str) -> Text {
+  _ = parse(text) catch e { return "{e}" }
+  "none"
+}
+
+test mistake_in {
+  ""                               => `there's no table: expected a line that begins with "radius/boom"`
+  "3 50 30"                        => `line 1: expected a setting such as "weight unit: t", or "radius/boom"`
+  "\n# note\nderate: 75%"          => `line 3: there's no setting named "derate"`
+  "length unit: yd"                => `line 1: expected m or ft, but found "yd"`
+  "weight unit: ton"               => `line 1: expected kg, t or lb, but found "ton"`
+  "interpolation: not permitted"   => `line 1: expected permitted or forbidden, but found "not permitted"`
+  "interpolation: forbidden\ninterpolation: permitted" => `line 2: "interpolation" is set twice`
+  "length unit: m\nradius/boom 10" => `line 2: "weight unit" has to be set above the table`
+  "weight unit: t\nradius/boom 10" => `line 2: "length unit" has to be set above the table`
+}
+
+fn mistake_in_table(rest: Str) -> Text { mistake_in("{units_lines}radius/boom {rest}") }
+
+test mistake_in_table {
+  ""                 => `line 3: expected boom lengths after "radius/boom"`
+  "10 20"            => "the table has no rows"
+  "20 10"            => "line 3: the boom length 10 m isn't greater than the one before it"
+  "10\n5 30\n5.0 20" => "line 5: the radius 5 m isn't greater than the one before it"
+  "10 20\n3 50"      => "line 4: expected 2 entries, one for each boom length, but found 1"
+  "10\n3 12 000"     => "line 4: expected 1 entry, one for each boom length, but found 2"
+}
+
+test "a word that isn't a plain number is rejected" {
+  word = each("12,000", "50*", "5O", "-5", "--", "1e3", "1.2345", "1000000000")
+  expect parse("{units_lines}radius/boom 10\n3 {word}") fails ParseError {
+    problem: :bad_capacity(_),
+    ..,
+  }
+
+  expect parse("{units_lines}radius/boom 10\n{word} 50") fails ParseError {
+    problem: :bad_length(_),
+    ..,
+  }
+}
+
+test "nothing but rows can follow the table" {
+  line = each("interpolation: permitted", "radius/boom 20")
+  expect parse("{units_lines}radius/boom 10\n3 50\n{line}") fails ParseError { line: some(5), .. }
+}
