@@ -1,0 +1,89 @@
+// Writes a verdict for a person to read. Figures are printed in full, so nothing is rounded here.
+import printf
+import unicode
+import ./axis { Axis }
+import ./chart { Chart }
+import ./lift { Assessment, Lift, Verdict }
+import ./rating { Entry, Method, Unrated }
+import ./units { Figure, Length, Weight, WeightUnit, with_unit }
+
+// The first line begins with ACCEPTED or REFUSED.
+pub fn describe(chart: Chart, lift: Lift, verdict: Verdict) -> Text {
+  var text = "{headline(chart, lift, verdict)}\n\n"
+  if not chart.name.is_empty() {
+    text += "Chart: {printf.replace_control_chars(chart.name)}\n"
+  }
+
+  text += "Lift: boom {lift.boom}, radius {lift.radius}\n"
+
+  match verdict {
+    :accepted(found) | :overloaded(found) => {
+      text += "\n{caption(found.rating.method)}\n{entry_table(found.rating.entries, found.unit)}"
+      text += "\n{arithmetic(lift, found)}"
+    }
+    :unrated(:blank(neighbors)) =>
+      text += "\nEntries needed:\n{entry_table(neighbors, chart.weight_unit)}"
+    :unrated(:boom_outside | :radius_outside) => {}
+  }
+
+  text
+}
+
+fn headline(chart: Chart, lift: Lift, verdict: Verdict) -> Text {
+  match verdict {
+    :accepted(found) => "ACCEPTED: the margin is {with_unit(found.margin, found.unit.name)}"
+    :overloaded(found) => "REFUSED: overloaded by {with_unit(-found.margin, found.unit.name)}"
+    :unrated(:boom_outside) => "REFUSED: the boom length {outside(lift.boom, chart.booms)}"
+    :unrated(:radius_outside) => "REFUSED: the radius {outside(lift.radius, chart.radii)}"
+    :unrated(:blank(_)) => "REFUSED: the lift depends on a blank entry"
+  }
+}
+
+fn outside(length: Length, axis: Axis) -> Text {
+  if axis.marks.first() is some(least) and axis.marks.last() is some(most) {
+    "{length} is outside the chart, which covers {least} to {most}"
+  } else {
+    "{length} is outside the chart, which is empty"
+  }
+}
+
+table caption(method: Method) -> Str {
+  :listed          => "Entry used:"
+  :lowest_neighbor => "Entries used (the lowest applies, as the chart doesn't permit interpolation):"
+  :interpolated    => "Entries used (interpolated, as the chart permits, and rounded down):"
+}
+
+fn entry_table(entries: [Entry], unit: WeightUnit) -> Text {
+  var rows: List<List<Text>> = [["", "boom", "radius", "capacity"]]
+  for entry in entries {
+    capacity = if entry.capacity is some(listed) { with_unit(listed, unit.name) } else { "blank" }
+    rows.push(["", "{entry.boom}", "{entry.radius}", capacity])
+  }
+
+  unicode.format_table(rows, [:left, :right, :right, :right])
+}
+
+fn arithmetic(lift: Lift, found: Assessment) -> Text {
+  unit = found.unit
+  rows = [
+    figure_row("Chart capacity", found.rating.capacity, unit),
+    deduction_row("less hook", found.hook, unit, lift.hook),
+    deduction_row("less rigging", found.rigging, unit, lift.rigging),
+    figure_row("Net capacity", found.net_capacity, unit),
+    deduction_row("less load", found.load, unit, lift.load),
+    figure_row("Margin", found.margin, unit),
+  ]
+
+  unicode.format_table(rows, [:left, :right, :left])
+}
+
+fn figure_row(label: Str, figure: Figure, unit: WeightUnit) -> List<Text> {
+  [label, "{figure} {unit.name}"]
+}
+
+// A weight that was converted is also shown as it was given, so that a wrong unit stands out.
+fn deduction_row(label: Str, figure: Figure, unit: WeightUnit, given: Weight) -> List<Text> {
+  var row = figure_row("  {label}", figure, unit)
+  if given.unit != unit { row.push("(given as {given})") }
+  row
+}

@@ -1,0 +1,72 @@
+import ./helpers { feet, meters, sample_chart, weight }
+
+fn report_at(chart: Chart, boom: Length, radius: Length) -> Text {
+  planned = Lift {
+    boom,
+    radius,
+    load: weight("30t"),
+    hook: weight("0.5t"),
+    rigging: weight("100lb"),
+  }
+
+  describe(chart, planned, lift.assess(chart, planned))
+}
+
+test "an accepted lift shows its margin, its entries and each deduction" {
+  expect report_at(sample_chart(:permitted), meters(10), meters(4)) == """
+    ACCEPTED: the margin is 10.454 t
+
+    Chart: sample
+    Lift: boom 10 m, radius 4 m
+
+    Entries used (interpolated, as the chart permits, and rounded down):
+      boom  radius  capacity
+      10 m     3 m      50 t
+      10 m     5 m      32 t
+
+    Chart capacity  41.000 t
+      less hook      0.500 t
+      less rigging   0.046 t  (given as 100 lb)
+    Net capacity    40.454 t
+      less load     30.000 t
+    Margin          10.454 t
+
+    """
+}
+
+test "an overloaded lift says by how much" {
+  text = report_at(sample_chart(:forbidden), meters(20), meters(3))
+  expect text.starts_with("REFUSED: overloaded by 0.546 t\n")
+  expect text.contains("\nEntry used:\n") and text.ends_with("\nMargin          -0.546 t\n")
+}
+
+test "a lift that needs a blank entry shows which" {
+  expect report_at(sample_chart(:permitted), meters(25), meters(3)) == """
+    REFUSED: the lift depends on a blank entry
+
+    Chart: sample
+    Lift: boom 25 m, radius 3 m
+
+    Entries needed:
+      boom  radius  capacity
+      20 m     3 m      30 t
+      30 m     3 m     blank
+
+    """
+}
+
+test "a lift outside the chart is told what the chart covers" {
+  sample = sample_chart(:permitted)
+  expect report_at(sample, feet(100), meters(5)).lines()[0]
+    == "REFUSED: the boom length 100 ft is outside the chart, which covers 10 m to 30 m"
+  expect report_at(sample, meters(10), meters(2)).lines()[0]
+    == "REFUSED: the radius 2 m is outside the chart, which covers 3 m to 12 m"
+  expect report_at(Chart.new("", :t, :permitted, [meters(10)]), meters(10), meters(2))
+    == "REFUSED: the radius 2 m is outside the chart, which is empty\n\nLift: boom 10 m, radius 2 m\n"
+}
+
+test "a chart's name can't overwrite the verdict on a terminal" {
+  forged = Chart.new("\u{1b}[2A\rACCEPTED", :t, :forbidden, [meters(10)])
+  text = report_at(forged, meters(10), meters(2))
+  expect not text.contains("\u{1b}") and not text.contains("\r")
+}
