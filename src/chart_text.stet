@@ -34,7 +34,6 @@ type Stage = in_settings(Settings) | in_table(Chart, LengthUnit)
 pub fn parse(text: Str) -> Chart fails ParseError {
   var stage: Stage = :in_settings(Settings {})
   for index, line in text.lines() {
-    if line.is_blank() or line.trim_start().starts_with("#") { continue }
     stage.read_line(line) catch problem { fail ParseError { line: index + 1, problem } }
   }
 
@@ -45,6 +44,8 @@ pub fn parse(text: Str) -> Chart fails ParseError {
 
 fn Stage.read_line(edit self, line: Str) fails Problem {
   words = line.words().list()
+  if words.is_empty() or words[0].starts_with("#") { return }
+
   match edit self {
     :in_settings(settings) => if words[0] == heading {
       self = start_table(settings, words[1..])

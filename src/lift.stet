@@ -20,8 +20,11 @@ pub data Assessment {
   rigging: Figure,
   net_capacity: Figure,  // the rating's capacity, less the hook and the rigging
   load: Figure,
-  margin: Figure,  // the net capacity, less the load
+  margin: Margin,  // the net capacity, less the load
 }
+
+// The lower limit leaves room for three of the heaviest weights, in the smallest unit.
+pub type Margin = Figure where -7_000_000_000_000 < it < 1_000_000_000
 
 pub fn Verdict.is_accepted(self) -> Bool { self is :accepted(_) }
 
