@@ -11,5 +11,13 @@
 3. A lift outside the chart is always refused.
 4. A lift that depends on a blank entry is always refused.
 5. Unless the chart expressly permits interpolation, a lift between entries gets the lowest capacity among its neighbors.
-6. The verdict gives the true margin and the entries that were really used, and a lift that fits isn't refused.
+6. The verdict gives the true margin and the entries that were really used, and a lift isn't refused as too heavy if it fits after rounding.
 7. A chart with a mistake in its layout is rejected, and never guessed at.
+
+## Other rules
+- A lift that's exactly on an entry, a row or a column doesn't depend on the blanks beside it.
+- Interpolation never reaches across a blank, or past the chart's edge.
+- Capacities needn't fall as the boom or the radius grows, since those in real charts don't always. An entry of 0 is a capacity, and not a blank.
+- If both the boom length and the radius are outside the chart, the refusal names the boom length.
+- A number with more than three decimals is rejected and not rounded, unless the rest are zeros.
+- A setting that's unknown, repeated or below the table's heading makes the chart invalid, as does a table with no rows.
