@@ -16,24 +16,43 @@ pub fn Corners.lowest(self) -> WeightAmount {
   min(min(@near_short, @near_long), min(@far_short, @far_long))
 }
 
+spec fn Corners.highest(self) -> WeightAmount {
+  max(max(@near_short, @near_long), max(@far_short, @far_long))
+}
+
 // Interpolates along the boom and then the radius. It's exact until the one division at the end,
 // which rounds down.
 pub fn Corners.interpolated(self, boom: Position, radius: Position) -> WeightAmount {
   claim @interpolates_to(result, boom, radius)
-  claim @lowest() <= result <= max(max(@near_short, @near_long), max(@far_short, @far_long))
+  claim @lowest() <= result <= @highest()
 
   near = blend(@near_short.units, @near_long.units, boom)
   far = blend(@far_short.units, @far_long.units, boom)
   area = i128(boom.span) * radius.span
   total = blend(near, far, radius)
-  prove 0 <= near <= 999_999_999_999 * boom.span and 0 <= far <= 999_999_999_999 * boom.span
-  prove 0 <= total <= 999_999_999_999 * area
+
+  // Each blend stays between its inputs, so the quotient is between the corners.
+  spec least = @lowest().units
+  spec most = @highest().units
+  proof blend_is_between(@near_short.units, @near_long.units, boom, least, most)
+  proof blend_is_between(@far_short.units, @far_long.units, boom, least, most)
+  proof blend_is_between(near, far, radius, least * boom.span, most * boom.span)
+  prove least * area <= total <= most * area
+  prove least <= total / area <= most
+
   Figure.units(Int(total / area))
 }
 
 // Returns the weighted average of two values, times the position's span.
 fn blend(low: i128, high: i128, position: Position) -> i128 {
   low * (position.span - position.offset) + high * position.offset
+}
+
+proof fn blend_is_between(low: Int, high: Int, position: Position, least: Int, most: Int) {
+  require least <= low <= most and least <= high <= most
+  claim least * position.span
+    <= low * (position.span - position.offset) + high * position.offset
+    <= most * position.span
 }
 
 // Whether a capacity is no more than the true interpolation, and within 0.001 of it.
