@@ -93,6 +93,6 @@ These are proved of `lift.assess`, for every chart and lift:
 - Rounding never increases the margin. Rounding the three weights costs less than 0.003 of the chart's unit, and rounding an interpolation less than 0.001.
 - It never overflows or crashes.
 
-It's also proved that every chart has increasing axes and complete rows, and that the command gives a lift exit code 0 only if `assess` accepted it.
+It's also proved that every chart has increasing axes and complete rows, that lengths are compared exactly, and that the command gives a lift exit code 0 only if `assess` accepted it.
 
-These are only tested: the sizes of the units, which the proofs take as given; reading charts, numbers and options; which reason is named when there's no capacity; and the printed report. One test compares the whole command with a separate plain model, on generated charts and loads right at the limit. Nothing can check that a chart was copied correctly from the maker's.
+These are only tested: the sizes of the weight units, which the proofs take as given; reading charts, numbers and options; which reason is named when there's no capacity; and the printed report. One test compares the whole command with a separate plain model, on generated charts and loads right at the limit. Nothing can check that a chart was copied correctly from the maker's.

@@ -77,6 +77,14 @@ test "a word that isn't a plain number is rejected" {
   }
 }
 
+test "a bad number's message says what to write" {
+  expect mistake_in_table("10m")
+    == `line 3: "10m" isn't a length: write a number under 100000 with up to 3 decimals`
+  expect mistake_in_table("10\n3 n/a")
+    == `line 4: "n/a" isn't a capacity: write a number under 1000000000 with up to 3 decimals, `
+      + "or - for a blank"
+}
+
 test "nothing but rows can follow the table" {
   line = each("interpolation: permitted", "radius/boom 20")
   expect parse("{units_lines}radius/boom 10\n3 50\n{line}") fails ParseError { line: some(5), .. }

@@ -30,7 +30,16 @@ pub type ExactLength = Int where 0 <= it < 1_000_000_000_000
 
 // Lengths are only compared on this scale. To round one in either direction could move a lift onto
 // an entry, and so past a lower or a blank neighbor, or back inside the chart.
-pub fn Length.exact(self) -> ExactLength { @amount.units * @unit.size }
+pub fn Length.exact(self) -> ExactLength {
+  // Other claims rely on this function, so it has its own. An inch is 25.4 mm.
+  claim result
+    == @amount.units * match @unit {
+      :m => 1000 * 10
+      :ft => 12 * 254
+    }
+
+  @amount.units * @unit.size
+}
 
 // What an amount truly weighs, on a scale that's the same for every unit.
 pub spec fn mass(amount: Figure, unit: WeightUnit) -> Int { amount.units * unit.size }
