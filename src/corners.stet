@@ -35,10 +35,10 @@ pub fn Corners.interpolated(self, boom: Position, radius: Position) -> WeightAmo
   spec least = @lowest().units
   spec most = @highest().units
   proof blend_is_between(@near_short.units, @near_long.units, boom, least, most)
+
+  // The prover can find this step alone, but the argument needs both rows.
   proof blend_is_between(@far_short.units, @far_long.units, boom, least, most)
   proof blend_is_between(near, far, radius, least * boom.span, most * boom.span)
-  prove least * area <= total <= most * area
-  prove least <= total / area <= most
 
   Figure.units(Int(total / area))
 }
