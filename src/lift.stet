@@ -36,6 +36,8 @@ pub fn assess(chart: Chart, lift: Lift) -> Verdict {
     == (rating.is_outside(chart, lift.boom, lift.radius)
       or rating.needs_blank(chart, lift.boom, lift.radius))
 
+  claim if result is :unrated(reason) { rating.is_reason(reason, chart, lift.boom, lift.radius) }
+
   // Any other lift gets the chart's rating, and is accepted just when its margin isn't negative.
   claim if result is :accepted(found) | :overloaded(found) {
     rating.follows_chart(found.rating, chart, lift.boom, lift.radius)

@@ -37,7 +37,7 @@ spec fn is_neighbor(chart: Chart, boom: Length, radius: Length, row: Int, column
   chart.radii.is_neighbor(row, radius) and chart.booms.is_neighbor(column, boom)
 }
 
-// Whether the entries are all of the neighbors, as the chart has them, and no others.
+// Whether the entries are all of the neighbors, as the chart has them, each once, and no others.
 spec fn are_neighbors(entries: [Entry], chart: Chart, boom: Length, radius: Length) -> Bool {
   (every row in 0..chart.rows.size {
     every column in 0..chart.booms.marks.size {
@@ -52,6 +52,9 @@ spec fn are_neighbors(entries: [Entry], chart: Chart, boom: Length, radius: Leng
           is_neighbor(chart, boom, radius, row, column) and is_entry(entry, chart, row, column)
         }
       }
+    })
+    and (every i in 0..entries.size {
+      every j in 0..i { entries[j] != entries[i] }
     })
 }
 
@@ -79,16 +82,36 @@ spec fn is_estimate(capacity: WeightAmount, chart: Chart, boom: Length, radius: 
     )
 }
 
-// Whether a rating comes from the lift's neighbors, in the way that the chart allows.
+spec fn is_on_entry(chart: Chart, boom: Length, radius: Length) -> Bool {
+  (any mark in chart.booms.marks { mark.exact() == boom.exact() })
+    and (any mark in chart.radii.marks { mark.exact() == radius.exact() })
+}
+
+// Whether a rating comes from the lift's neighbors, in the way that the chart allows, and says so.
 pub spec fn follows_chart(rating: Rating, chart: Chart, boom: Length, radius: Length) -> Bool {
-  are_neighbors(rating.entries, chart, boom, radius) and match chart.interpolation {
-    :forbidden => is_lowest(rating.capacity, rating.entries)
-    :permitted => is_estimate(rating.capacity, chart, boom, radius)
+  are_neighbors(rating.entries, chart, boom, radius)
+    and (rating.method == :listed) == is_on_entry(chart, boom, radius)
+    and match chart.interpolation {
+      :forbidden => rating.method != :interpolated and is_lowest(rating.capacity, rating.entries)
+      :permitted =>
+        rating.method != :lowest_neighbor and is_estimate(rating.capacity, chart, boom, radius)
+    }
+}
+
+// Whether this is the reason to give. The boom length comes first, and a blank entry last.
+pub spec fn is_reason(reason: Unrated, chart: Chart, boom: Length, radius: Length) -> Bool {
+  match reason {
+    :boom_outside => chart.booms.is_outside(boom)
+    :radius_outside => chart.radii.is_outside(radius) and not chart.booms.is_outside(boom)
+    :blank(neighbors) => not is_outside(chart, boom, radius)
+      and are_neighbors(neighbors, chart, boom, radius)
+      and any entry in neighbors { entry.capacity is none }
   }
 }
 
 pub fn rate(chart: Chart, boom: Length, radius: Length) -> Rating {
   claim fails == (is_outside(chart, boom, radius) or needs_blank(chart, boom, radius))
+  claim if fails reason { is_reason(reason, chart, boom, radius) }
   claim if succeeds { follows_chart(result, chart, boom, radius) }
 
   // However it's found, a capacity is never more than the chart gives for some neighbor.

@@ -58,6 +58,11 @@ test "a lift outside the chart has no capacity" {
   expect rate(chart, meters(20), meters(each(0, 2.999, 12.001))) fails :radius_outside
 }
 
+test "if both lengths are outside the chart, the boom length is named" {
+  chart = sample_chart(each(:forbidden, :permitted))
+  expect rate(chart, meters(each(9, 31)), meters(each(2, 13))) fails :boom_outside
+}
+
 test "a lift on or next to a blank entry has no capacity" {
   (boom, radius) = each(
     (meters(30), meters(3)),
