@@ -7,6 +7,10 @@ pub type Axis { pub readonly marks: List<Length> = [] }
     every j in 0..i { @marks[j].exact() < @marks[i].exact() }
   }
 
+pub spec fn is_increasing(lengths: [Length]) -> Bool {
+  every i in 1..lengths.size { lengths[i - 1].exact() < lengths[i].exact() }
+}
+
 // The indexes of the marks on either side of a length. They're equal if it's exactly on a mark.
 pub data Bracket { low: Size, high: Size, position: Position }
 

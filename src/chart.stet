@@ -41,12 +41,15 @@ pub fn Chart.new(
   interpolation: Interpolation,
   boom_lengths: [Length],
 ) -> Chart {
+  claim succeeds == axis.is_increasing(boom_lengths)
   claim if succeeds {
     result.booms.marks == boom_lengths and result.rows.is_empty()
   }
 
   claim if succeeds {
-    result.weight_unit == weight_unit and result.interpolation == interpolation
+    result.name == name
+      and result.weight_unit == weight_unit
+      and result.interpolation == interpolation
   }
 
   var booms = Axis.new()
@@ -59,6 +62,9 @@ pub fn Chart.new(
 
 // Adds the row for a radius that's greater than any so far.
 pub fn Chart.add_row(edit self, radius: Length, take cells: List<Cell>) {
+  claim succeeds
+    == (cells.size == @booms.marks.size and axis.is_increasing(old @radii.marks + [radius]))
+
   claim if succeeds {
     @radii.marks == old @radii.marks + [radius] and @rows == old @rows + [old cells]
   }

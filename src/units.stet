@@ -41,8 +41,15 @@ pub fn Length.exact(self) -> ExactLength {
   @amount.units * @unit.size
 }
 
-// What an amount truly weighs, on a scale that's the same for every unit.
-pub spec fn mass(amount: Figure, unit: WeightUnit) -> Int { amount.units * unit.size }
+// What an amount truly weighs, in thousandths of a microgram. It doesn't use WeightUnit's sizes, so
+// that the claims check those too. A pound is 7,000 grains, of 64.79891 mg each.
+pub spec fn mass(amount: Figure, unit: WeightUnit) -> Int {
+  match unit {
+    :kg => amount.units * 1000 * 1_000_000
+    :t => amount.units * 1000 * 1000 * 1_000_000
+    :lb => amount.units * 70 * 6_479_891
+  }
+}
 
 // Converts to another unit, as the least figure that's no lighter.
 pub fn Weight.rounded_up(self, unit: WeightUnit) -> Figure {
