@@ -64,10 +64,26 @@ pub fn Weight.rounded_up(self, unit: WeightUnit) -> Figure {
 pub fn read_length_amount(text: Str) -> LengthAmount? { LengthAmount.of(try read_figure(text)) }
 pub fn read_weight_amount(text: Str) -> WeightAmount? { WeightAmount.of(try read_figure(text)) }
 
+// The number that a word of digits and a point spells. std's `read` never rounds.
+pub spec fn figure_in(word: [u8]) -> Figure? {
+  if not word.all(c => '0' <= c <= '9' or c == '.') { return none }
+  Figure.read(try word.utf8())
+}
+
+// Whether a text is this number and then this unit's name, with only white space between them.
+spec fn spells(text: [u8], amount: Figure, unit_name: [u8]) -> Bool {
+  any end in 0..=text.size {
+    figure_in(text[..end]) == amount and text[end..].trim_start_chars(white_space) == unit_name
+  }
+}
+
+const white_space = ascii_set(" \t\n\r\u{c}")
 const figure_characters = ascii_set("0123456789.")
 
 // Signs and exponents are refused, since in a chart they're likelier to be slips than meant.
 fn read_figure(text: Str) -> Figure? {
+  claim result == figure_in(text)
+
   if text.skip(0, figure_characters) < text.size { return none }
   Figure.read(text)
 }
@@ -95,6 +111,8 @@ pub Length is FromText {
 
   // Reads a number and its unit, such as "12.5m" or "40 ft".
   fn read(text: Str) -> Length? {
+    claim if result is some(found) { spells(text, found.amount, found.unit.name) }
+
     (number, unit) = split_unit(text)
     Length { amount: try read_length_amount(number), unit: try LengthUnit.from_name(unit) }
   }
@@ -105,6 +123,8 @@ pub Weight is FromText {
 
   // Reads a number and its unit, such as "3.2t" or "450 lb".
   fn read(text: Str) -> Weight? {
+    claim if result is some(found) { spells(text, found.amount, found.unit.name) }
+
     (number, unit) = split_unit(text)
     Weight { amount: try read_weight_amount(number), unit: try WeightUnit.from_name(unit) }
   }

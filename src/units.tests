@@ -28,6 +28,20 @@ test "a number is read with its unit" {
   expect Weight.read("3.2000t") == Weight { amount: 3.2, unit: :t }
 }
 
+fn thousandths_in(text: Str) -> Int? { read_figure(text)?.units }
+
+test thousandths_in {
+  "245"     => 245_000
+  "2.45"    => 2450
+  "2.045"   => 2045
+  "2.45000" => 2450
+  "007"     => 7000
+  ".5"      => 500
+  "5."      => 5000
+  "2.4501"  => none
+  "."       => none
+}
+
 test "a weight that's unclear, negative, too fine or too large isn't read" {
   text = each(
     "",
