@@ -1,5 +1,7 @@
-import ./helpers { feet, sample_chart }
+import ./helpers { feet, meters, sample_chart }
+import ./units { LengthAmount }
 
+const metric_chart: [u8] = embed "../charts/metric.chart"
 const us_chart: [u8] = embed "../charts/us.chart"
 const units_lines = "length unit: m\nweight unit: t\n"
 
@@ -31,6 +33,50 @@ test "a chart can be in feet and pounds" {
   expect us.weight_unit == :lb and us.booms.marks == [feet(60), feet(80), feet(100)]
 }
 
+test "capacities, boom lengths and radii keep their decimals" {
+  metric = parse(metric_chart.utf8() else panic("the example is text"))
+  expect metric.rows[4] == [none, 5.2, 5.6] and metric.rows[5] == [none, none, 2.45]
+
+  fine = parse("{units_lines}radius/boom 10.25 10.5\n3.5 0.001 0\n3.501 12.050 -")
+  expect fine.booms.marks == [meters(10.25), meters(10.5)]
+  expect fine.radii.marks == [meters(3.5), meters(3.501)]
+  expect fine.rows == [[0.001, 0], [12.05, none]]
+}
+
+type Amounts = List<LengthAmount> where 1 <= it.size <= 5
+
+fn increasing(amounts: Amounts, unit: LengthUnit) -> List<Length> {
+  var sorted = amounts.sorted()
+  sorted.dedup()
+  sorted.map(amount => Length { amount, unit })
+}
+
+test "any chart that's written out reads back the same" (
+  length_unit: LengthUnit,
+  weight_unit: WeightUnit,
+  interpolation: Interpolation,
+  boom_amounts: Amounts,
+  radius_amounts: Amounts,
+  cells: [[Cell; 5]; 5],
+) {
+  booms = increasing(boom_amounts, length_unit)
+  var written = Chart.new("LTM 1050: #2", weight_unit, interpolation, booms)
+  var text = "name: {written.name}\ninterpolation: {interpolation.name}\n"
+  text += "weight unit: {weight_unit.name}\nlength unit: {length_unit.name}\nradius/boom"
+  for boom in booms { text += " {boom.amount}" }
+
+  for index, radius in increasing(radius_amounts, length_unit) {
+    row = cells[index][..booms.size]
+    written.add_row(radius, row)
+    text += "\n{radius.amount.text().without_trailing_zeros()}"
+    for cell in row {
+      text += if cell is some(capacity) { " {capacity}" } else { " -" }
+    }
+  }
+
+  expect parse(text) == written
+}
+
 test "a chart that doesn't permit interpolation in so many words forbids it" {
   line = each("", "interpolation: forbidden", "# interpolation: permitted")
   expect parse("{units_lines}{line}\nradius/boom 10\n3 50").interpolation == :forbidden
@@ -51,6 +97,18 @@ test mistake_in {
   "interpolation: forbidden\ninterpolation: permitted" => `line 2: "interpolation" is set twice`
   "length unit: m\nradius/boom 10" => `line 2: "weight unit" has to be set above the table`
   "weight unit: t\nradius/boom 10" => `line 2: "length unit" has to be set above the table`
+}
+
+test "no setting can be given twice, even with the same value" {
+  (key, values) = each(
+    ("name", ["", "b"]),
+    ("length unit", ["m", "ft"]),
+    ("weight unit", ["kg", "t"]),
+    ("interpolation", ["forbidden", "permitted"]),
+  )
+
+  expect mistake_in("{key}: {values[0]}\n\n {key} : {values[each(0, 1)]}")
+    == "line 3: \"{key}\" is set twice"
 }
 
 fn mistake_in_table(rest: Str) -> Text { mistake_in("{units_lines}radius/boom {rest}") }
@@ -86,6 +144,6 @@ test "a bad number's message says what to write" {
 }
 
 test "nothing but rows can follow the table" {
-  line = each("interpolation: permitted", "radius/boom 20")
+  line = each("interpolation: permitted", "weight unit: kg", "name: 5", "radius/boom 20")
   expect parse("{units_lines}radius/boom 10\n3 50\n{line}") fails ParseError { line: some(5), .. }
 }
