@@ -21,3 +21,4 @@
 - If both the boom length and the radius are outside the chart, the refusal names the boom length.
 - A number with more than three decimals is rejected and not rounded, unless the rest are zeros.
 - A setting that's unknown, repeated or below the table's heading makes the chart invalid, as does a table with no rows.
+- A chart's lines end with LF or CR LF. A carriage return in the middle of a line makes the chart invalid, even in a comment, where it could hide a row.

@@ -9,6 +9,7 @@ const heading = "radius/boom"
 pub data ParseError { line: Int?, problem: Problem }
 
 pub type Problem =
+  | stray_return
   | not_a_setting
   | unknown_setting(Text)
   | repeated_setting(Text)
@@ -43,6 +44,9 @@ pub fn parse(text: Str) -> Chart fails ParseError {
 }
 
 fn Stage.read_line(edit self, line: Str) fails Problem {
+  // An editor shows this as two lines, and the second would be lost if the first were a comment.
+  if line.trim().has('\r') { fail :stray_return }
+
   words = line.words().list()
   if words.is_empty() or words[0].starts_with("#") { return }
 
@@ -123,6 +127,7 @@ pub ParseError is Shown {
 pub Problem is Shown {
   fn text(self) -> Text {
     match self {
+      :stray_return => "found a carriage return inside the line: end each line with LF or CR LF"
       :not_a_setting => "expected a setting such as \"weight unit: t\", or \"{heading}\""
       :unknown_setting(key) => "there's no setting named \"{key}\""
       :repeated_setting(key) => "\"{key}\" is set twice"

@@ -143,6 +143,14 @@ test "a bad number's message says what to write" {
       + "or - for a blank"
 }
 
+test "a row can't hide in a comment that ends with a carriage return alone" {
+  expect mistake_in_table("10\n3 50\n# note\r5 -\n8 20")
+    == "line 5: found a carriage return inside the line: end each line with LF or CR LF"
+
+  // At either end of a line it hides nothing.
+  expect mistake_in_table("10\r\r\n\r3 50\r") == "none"
+}
+
 test "nothing but rows can follow the table" {
   line = each("interpolation: permitted", "weight unit: kg", "name: 5", "radius/boom 20")
   expect parse("{units_lines}radius/boom 10\n3 50\n{line}") fails ParseError { line: some(5), .. }
