@@ -1,5 +1,6 @@
 // Reads a chart from text. README.md describes the format, and charts/ has examples.
 import ./chart { Cell, Chart, Interpolation, LayoutError }
+import ./chart_format { Lines, content, describes, is_heading, setting }
 import ./units { Length, LengthUnit, WeightUnit }
 
 // The first word of the table, which is followed by the boom lengths.
@@ -33,8 +34,14 @@ data Settings {
 type Stage = in_settings(Settings) | in_table(Chart, LengthUnit)
 
 pub fn parse(text: Str) -> Chart fails ParseError {
+  // The chart has every setting and figure as it's written, and no others.
+  claim if succeeds { describes(content(text.lines()), result) }
+
   var stage: Stage = :in_settings(Settings {})
-  for index, line in text.lines() {
+  lines = text.lines()
+  for index, line in lines {
+    invariant stage.holds(content(lines[..index]))
+
     stage.read_line(line) catch problem { fail ParseError { line: index + 1, problem } }
   }
 
@@ -43,7 +50,30 @@ pub fn parse(text: Str) -> Chart fails ParseError {
   table_read
 }
 
+// Whether this is what has been read after these lines of content.
+spec fn Stage.holds(self, lines: Lines) -> Bool {
+  match self {
+    :in_settings(settings) => settings.holds(lines) and not lines.any(line => is_heading(line))
+    :in_table(so_far, length_unit) => describes(lines, so_far)
+      and so_far.booms.marks.size > 0
+      and so_far.booms.marks[0].unit == length_unit
+  }
+}
+
+spec fn Settings.holds(self, lines: Lines) -> Bool {
+  setting(lines, "name") == @name
+    and setting(lines, "length unit") == @length_unit?.name
+    and setting(lines, "weight unit") == @weight_unit?.name
+    and setting(lines, "interpolation") == @interpolation?.name
+}
+
 fn Stage.read_line(edit self, line: Str) fails Problem {
+  claim every earlier: List<List<u8>> {
+    if succeeds and (old self).holds(earlier) {
+      @holds(if chart_format.has_content(line) { earlier + [line] } else { earlier })
+    }
+  }
+
   // An editor shows this as two lines, and the second would be lost if the first were a comment.
   if line.trim().has('\r') { fail :stray_return }
 
@@ -65,6 +95,10 @@ fn Stage.read_line(edit self, line: Str) fails Problem {
 }
 
 fn Settings.read_line(edit self, line: Str) fails Problem {
+  claim every earlier: List<List<u8>> {
+    if succeeds and (old self).holds(earlier) { @holds(earlier + [line]) }
+  }
+
   (before, some(after)) = line.cut(':') else fail :not_a_setting
   key = before.trim()
   value = after.trim()

@@ -66,6 +66,7 @@ pub fn read_weight_amount(text: Str) -> WeightAmount? { WeightAmount.of(try read
 
 // The number that a word of digits and a point spells. std's `read` never rounds.
 pub spec fn figure_in(word: [u8]) -> Figure? {
+  if word.size > Size.max_items() { return none }  // Only a proof's text can be that long.
   if not word.all(c => '0' <= c <= '9' or c == '.') { return none }
   Figure.read(try word.utf8())
 }
