@@ -62,3 +62,63 @@ pub spec fn is_length(word: [u8], length: Length, unit_name: [u8]) -> Bool {
 pub spec fn is_cell(word: [u8], cell: Cell) -> Bool {
   if cell is some(capacity) { figure_in(word) == capacity } else { word == "-" }
 }
+
+// Whether no line has a mistake, and there's a table with a row.
+pub spec fn is_well_formed(lines: Lines) -> Bool {
+  kept = content(lines)
+  has_no_mistake(lines)
+    and kept.find_where(line => is_heading(line)) is some(at)
+    and at + 1 < kept.size
+}
+
+pub spec fn has_no_mistake(lines: Lines) -> Bool {
+  every i in 0..lines.size { may_follow(content(lines[..i]), lines[i]) }
+}
+
+// Whether a line is allowed after these lines of content.
+pub spec fn may_follow(earlier: Lines, line: [u8]) -> Bool {
+  if line.trim().has('\r') { return false }
+  if not has_content(line) { return true }
+  if earlier.find_where(other => is_heading(other)) is some(at) {
+    is_valid_row(line.word_list(), earlier[at].word_list().size, earlier[at + 1..])
+  } else if is_heading(line) {
+    setting(earlier, "length unit") is not none
+      and setting(earlier, "weight unit") is not none
+      and are_valid_booms(line.word_list()[1..])
+  } else {
+    is_valid_setting(line) and setting(earlier, key_of(line)) is none
+  }
+}
+
+pub spec fn is_valid_setting(line: [u8]) -> Bool {
+  key = key_of(line)
+  value = value_of(line)
+  line.has(':')
+    and (key == "name"
+      or (key == "length unit" and (value == "m" or value == "ft"))
+      or (key == "weight unit" and (value == "kg" or value == "t" or value == "lb"))
+      or (key == "interpolation" and (value == "permitted" or value == "forbidden")))
+}
+
+pub spec fn are_valid_booms(words: Lines) -> Bool {
+  words.size > 0
+    and (every word in words { is_number_under(word, 100_000) })
+    and every i in 1..words.size { is_less(words[i - 1], words[i]) }
+}
+
+// `width` is how many words the heading has.
+pub spec fn is_valid_row(words: Lines, width: Int, rows_above: Lines) -> Bool {
+  words.size == width > 0
+    and is_number_under(words[0], 100_000)
+    and (every word in words[1..] { word == "-" or is_number_under(word, 1_000_000_000) })
+    and (rows_above.size == 0
+      or is_less(rows_above[rows_above.size - 1].word_list().first() else [], words[0]))
+}
+
+spec fn is_number_under(word: [u8], limit: Int) -> Bool {
+  figure_in(word) is some(number) and 0 <= number.units < limit * 1000
+}
+
+spec fn is_less(word: [u8], other: [u8]) -> Bool {
+  figure_in(word) is some(low) and figure_in(other) is some(high) and low < high
+}

@@ -1,6 +1,6 @@
 // Reads a chart from text. README.md describes the format, and charts/ has examples.
 import ./chart { Cell, Chart, Interpolation, LayoutError }
-import ./chart_format { Lines, content, describes, is_heading, setting }
+import ./chart_format { Lines, content, describes, has_no_mistake, is_heading, may_follow, setting }
 import ./units { Length, LengthUnit, WeightUnit }
 
 // The first word of the table, which is followed by the boom lengths.
@@ -37,10 +37,22 @@ pub fn parse(text: Str) -> Chart fails ParseError {
   // The chart has every setting and figure as it's written, and no others.
   claim if succeeds { describes(content(text.lines()), result) }
 
+  // It's rejected just when it has a mistake, and the line that's named is the first with one.
+  claim succeeds == chart_format.is_well_formed(text.lines())
+  claim if fails error {
+    match error.line {
+      some(number) => 1 <= number <= text.lines().size
+        and has_no_mistake(text.lines()[..number - 1])
+        and not has_no_mistake(text.lines()[..number])
+      none => has_no_mistake(text.lines())
+    }
+  }
+
   var stage: Stage = :in_settings(Settings {})
   lines = text.lines()
   for index, line in lines {
     invariant stage.holds(content(lines[..index]))
+    invariant has_no_mistake(lines[..index])
 
     stage.read_line(line) catch problem { fail ParseError { line: index + 1, problem } }
   }
@@ -74,6 +86,10 @@ fn Stage.read_line(edit self, line: Str) fails Problem {
     }
   }
 
+  claim every earlier: List<List<u8>> {
+    if (old self).holds(earlier) { succeeds == may_follow(earlier, line) }
+  }
+
   // An editor shows this as two lines, and the second would be lost if the first were a comment.
   if line.trim().has('\r') { fail :stray_return }
 
@@ -97,6 +113,14 @@ fn Stage.read_line(edit self, line: Str) fails Problem {
 fn Settings.read_line(edit self, line: Str) fails Problem {
   claim every earlier: List<List<u8>> {
     if succeeds and (old self).holds(earlier) { @holds(earlier + [line]) }
+  }
+
+  claim every earlier: List<List<u8>> {
+    if (old self).holds(earlier) {
+      succeeds
+        == (chart_format.is_valid_setting(line)
+          and setting(earlier, chart_format.key_of(line)) is none)
+    }
   }
 
   (before, some(after)) = line.cut(':') else fail :not_a_setting
