@@ -4,6 +4,7 @@ must only panic explicitly
 import cli
 import io
 import system
+import ./chart_format
 import ./chart_text
 import ./lift { Lift }
 import ./report
@@ -33,8 +34,44 @@ const exit_refused: u8 = 1
 const exit_bad_input: u8 = 2
 const exit_output_lost: u8 = 3
 
+spec fn asks_for(options: Options, planned: Lift) -> Bool {
+  planned.boom == options.boom
+    and planned.radius == options.radius
+    and planned.load == options.load
+    and planned.hook == options.hook
+    and planned.rigging == options.rigging
+}
+
 fn main() -> u8 {
+  // The only lift that's assessed is the one in the options, on the chart in their file.
+  claim lift.assess.calls.size <= 1
+  claim before chart_text.parse(text) {
+    any io.read_text(_, _) returned contents { text == contents }
+  }
+
+  claim before lift.assess(chart, planned) {
+    any cli.read<Options>(_, _, _, _, _) returned options {
+      asks_for(options, planned) and any io.read_text(path, _) returned text {
+        path == options.chart.path()
+          and chart_format.is_well_formed(text.lines())
+          and chart_format.describes(chart_format.content(text.lines()), chart)
+      }
+    }
+  }
+
+  // The exit code tells what happened. `--help` isn't covered, since it quits inside `cli.read`.
+  claim result <= 3
   claim if result == 0 { lift.assess returned :accepted(_) }
+  claim if result == 1 { lift.assess returned :overloaded(_) | :unrated(_) }
+  claim (result == 2) == (cli.read failed _ or io.read_text failed _ or chart_text.parse failed _)
+  claim (result == 3) == (io.write_stdout failed _)
+
+  // What's printed is the report on that verdict.
+  claim if result <= 1 {
+    any lift.assess(chart, planned) returned verdict {
+      io.printed() is some(out) and out == report.describe(chart, planned, verdict)
+    }
+  }
 
   // With a repeated option, only the last would count, and a weight would be silently dropped.
   options = cli.read<Options>("liftcheck", reject_repeats: true) catch e { return cli.report(e) }

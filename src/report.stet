@@ -7,8 +7,9 @@ import ./lift { Assessment, Lift, Verdict }
 import ./rating { Entry, Method, Unrated }
 import ./units { Figure, Length, Weight, WeightUnit, with_unit }
 
-// The first line begins with ACCEPTED or REFUSED.
 pub fn describe(chart: Chart, lift: Lift, verdict: Verdict) -> Text {
+  claim result.starts_with(if verdict is :accepted(_) { "ACCEPTED: " } else { "REFUSED: " })
+
   var text = "{headline(chart, lift, verdict)}\n\n"
   if not chart.name.is_empty() {
     text += "Chart: {printf.replace_control_chars(chart.name)}\n"
