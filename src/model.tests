@@ -1,4 +1,4 @@
-// Compares the whole command, from a chart's text to the verdict, with a plain model of the spec.
+// Compares the whole command, from a chart's text to the report, with a plain model of the spec.
 // The model calls none of the library, and has its own definitions of the units.
 import server/scenarios { run_command }
 import ./main
@@ -14,46 +14,56 @@ table Scale | micrograms: Int {
   lb        | 453_592_370
 }
 
-type Gap = Int where 1 <= it <= 3
+// Every amount here is in thousandths.
+type Gap = Int where 1 <= it <= 30_000
+type Listed = Int where 0 <= it <= 100_000_000
 type Gear = Int where 0 <= it <= 2000
 type Nudge = Int where -2 <= it <= 2
+type Mark = Int where 0 <= it <= 2
+type Twelfths = Int where 1 <= it <= 11
 
-// A chart of three by three entries, whose marks are whole numbers.
+// A chart of three by three entries.
 data Table {
   ruler: Ruler,
   scale: Scale,
   may_interpolate: Bool,
   boom_gaps: [Gap; 3],
   radius_gaps: [Gap; 3],
-  capacities: [[u16; 3]; 3],
+  capacities: [[Listed; 3]; 3],
   blank: u8,  // The entry with this number, modulo 16, is blank, if there is one.
 }
 
-// Amounts are in thousandths.
 data Distance { amount: Int, ruler: Ruler }
 data Mass { amount: Int, scale: Scale }
 
-// Picks a length at or just beside a half unit of the chart, which may be in another unit.
-data Place { halves: u8, nudge: Nudge, ruler: Ruler }
+// Picks a length at or just beside a mark, or part of the way to the next, maybe in another unit.
+data Place { mark: Mark, is_between: Bool, twelfths: Twelfths, nudge: Nudge, ruler: Ruler }
 
 fn marks(gaps: [Gap; 3]) -> List<Int> { [gaps[0], gaps[0] + gaps[1], gaps[0] + gaps[1] + gaps[2]] }
-fn decimal(thousandths: Int) -> Text { "{thousandths / 1000}.{(thousandths % 1000).zero_pad(3)}" }
+
+fn decimal(thousandths: Int) -> Text {
+  size = thousandths.abs()
+  "{if thousandths < 0 { "-" } else { "" }}{size / 1000}.{(size % 1000).zero_pad(3)}"
+}
+
+fn short(thousandths: Int) -> Text { decimal(thousandths).without_trailing_zeros() }
 fn Distance.argument(self) -> Text { "{decimal(@amount)}{@ruler.name}" }
 fn Mass.argument(self) -> Text { "{decimal(@amount)}{@scale.name}" }
+fn Distance.shown(self) -> Text { "{short(@amount)} {@ruler.name}" }
 
 fn Table.cell(self, row: Int, column: Int) -> Int? {
-  if @blank % 16 == row * 3 + column { none } else { Int(@capacities[row][column]) }
+  if @blank % 16 == row * 3 + column { none } else { @capacities[row][column] }
 }
 
 fn Table.file(self) -> Text {
   var text = "length unit: {@ruler.name}\nweight unit: {@scale.name}\n"
   if @may_interpolate { text += "interpolation: permitted\n" }
   text += "radius/boom"
-  for boom in marks(@boom_gaps) { text += " {boom}" }
+  for boom in marks(@boom_gaps) { text += " {short(boom)}" }
   for row, radius in marks(@radius_gaps) {
-    text += "\n{radius}"
+    text += "\n{short(radius)}"
     for column in 0..3 {
-      text += if @cell(row, column) is some(n) { " {n}" } else { " -" }
+      text += if @cell(row, column) is some(n) { " {short(n)}" } else { " -" }
     }
   }
 
@@ -61,15 +71,20 @@ fn Table.file(self) -> Text {
 }
 
 fn Table.distance(self, gaps: [Gap; 3], place: Place) -> Distance {
-  halves = 2 * gaps[0] + Int(place.halves) % (2 * (gaps[1] + gaps[2]) + 1)
-  amount = halves * 500 * @ruler.nanometers / place.ruler.nanometers
-  Distance { amount: amount + place.nudge / 2, ruler: place.ruler }
+  on_chart = if place.is_between {
+    marks(gaps)[place.mark % 2] + gaps[place.mark % 2 + 1] * place.twelfths / 12
+  } else {
+    marks(gaps)[place.mark]
+  }
+
+  amount = on_chart * @ruler.nanometers / place.ruler.nanometers
+  Distance { amount: max(amount + place.nudge / 2, 0), ruler: place.ruler }
 }
 
 // Returns each neighbor's index, and its share in an interpolation. It's empty outside the chart.
 fn Table.neighbors(self, gaps: [Gap; 3], distance: Distance) -> List<(Int, Int)> {
   at = distance.amount * distance.ruler.nanometers / 1000
-  places = marks(gaps).map(mark => mark * @ruler.nanometers)
+  places = marks(gaps).map(mark => mark * @ruler.nanometers / 1000)
   if places.find(at) is some(index) { return [(index, 1)] }
   for index in 0..2 {
     if places[index] < at < places[index + 1] {
@@ -87,8 +102,8 @@ fn Table.capacity(self, boom: Distance, radius: Distance) -> Capacity {
   for (row, row_share) in @neighbors(@radius_gaps, radius) {
     for (column, column_share) in @neighbors(@boom_gaps, boom) {
       cell = @cell(row, column) else return :blank
-      listed.push(cell * 1000)
-      total += i128(row_share) * column_share * cell * 1000
+      listed.push(cell)
+      total += i128(row_share) * column_share * cell
       shares += i128(row_share) * column_share
     }
   }
@@ -100,6 +115,54 @@ fn Table.capacity(self, boom: Distance, radius: Distance) -> Capacity {
 fn Table.deduction(self, mass: Mass) -> Int {
   exact = i128(mass.amount) * mass.scale.micrograms
   Int(exact / @scale.micrograms) + if exact % @scale.micrograms == 0 { 0 } else { 1 }
+}
+
+fn Table.length(self, amount: Int) -> Text { Distance { amount, ruler: @ruler }.shown() }
+
+fn Table.outside(self, boom: Distance, radius: Distance) -> Text {
+  (name, distance, gaps) = if @neighbors(@boom_gaps, boom).is_empty() {
+    ("boom length", boom, @boom_gaps)
+  } else {
+    ("radius", radius, @radius_gaps)
+  }
+
+  covered = "{@length(marks(gaps)[0])} to {@length(marks(gaps)[2])}"
+  "the {name} {distance.shown()} is outside the chart, which covers {covered}"
+}
+
+fn Table.entry_lines(self, boom: Distance, radius: Distance) -> List<Text> {
+  var lines: List<Text> = ["boom radius capacity"]
+  for (row, _) in @neighbors(@radius_gaps, radius) {
+    for (column, _) in @neighbors(@boom_gaps, boom) {
+      cell = if @cell(row, column) is some(n) { "{short(n)} {@scale.name}" } else { "blank" }
+      lines.push("{@length(marks(@boom_gaps)[column])} {@length(marks(@radius_gaps)[row])} {cell}")
+    }
+  }
+
+  lines
+}
+
+fn Table.caption(self, entry_count: Int) -> Text {
+  if entry_count == 1 { return "Entry used:" }
+  if @may_interpolate {
+    return "Entries used (interpolated, as the chart permits, and rounded down):"
+  }
+
+  "Entries used (the lowest applies, as the chart doesn't permit interpolation):"
+}
+
+fn Table.deduction_line(self, label: Str, mass: Mass) -> Text {
+  line = "less {label} {decimal(@deduction(mass))} {@scale.name}"
+  if mass.scale == @scale {
+    line
+  } else {
+    "{line} (given as {short(mass.amount)} {mass.scale.name})"
+  }
+}
+
+// Drops the blank lines and the padding, which report.tests covers.
+fn unpadded(report: Str) -> List<Text> {
+  report.lines().filter(line => not line.is_blank()).map(line => line.words().list().join(" "))
 }
 
 test "the command agrees with a plain model" (
@@ -122,20 +185,37 @@ test "the command agrees with a plain model" (
   load = Mass { amount: max(limit + excess, 0), scale: scales[2] }
   margin = net - chart.deduction(load)
 
+  unit = chart.scale.name
+  is_accepted = capacity is :thousandths(_) and margin >= 0
+  headline = match capacity {
+    :outside => "REFUSED: {chart.outside(boom, radius)}"
+    :blank => "REFUSED: the lift depends on a blank entry"
+    :thousandths(_) if margin < 0 => "REFUSED: overloaded by {short(-margin)} {unit}"
+    :thousandths(_) => "ACCEPTED: the margin is {short(margin)} {unit}"
+  }
+
+  var expected: List<Text> = [headline, "Lift: boom {boom.shown()}, radius {radius.shown()}"]
+  entries = chart.entry_lines(boom, radius)
+  match capacity {
+    :outside => {}
+    :blank => expected += ["Entries needed:"] + entries
+    :thousandths(_) => expected += [chart.caption(entries.size - 1)] + entries + [
+      "Chart capacity {decimal(gross)} {unit}",
+      chart.deduction_line("hook", hook),
+      chart.deduction_line("rigging", rigging),
+      "Net capacity {decimal(net)} {unit}",
+      chart.deduction_line("load", load),
+      "Margin {decimal(margin)} {unit}",
+    ]
+  }
+
   scenarios.run(main.main, autostart: false, files: [("chart", chart.file().bytes)], () => {
     ran = run_command(
       "chart --boom {boom.argument()} --radius {radius.argument()} --load {load.argument()} "
         + "--hook {hook.argument()} --rigging {rigging.argument()}"
     )
 
-    headline = ran.stdout.lines()[0]
-    by = "{decimal(margin.abs()).without_trailing_zeros()} {chart.scale.name}"
-    match capacity {
-      :outside => expect ran.exit_code == 1 and headline.contains("is outside the chart")
-      :blank => expect ran.exit_code == 1 and headline.ends_with("depends on a blank entry")
-      :thousandths(_) if margin < 0 =>
-        expect ran.exit_code == 1 and headline == "REFUSED: overloaded by {by}"
-      :thousandths(_) => expect ran.exit_code == 0 and headline == "ACCEPTED: the margin is {by}"
-    }
+    expect unpadded(ran.stdout) == expected
+    expect ran.exit_code == if is_accepted { 0 } else { 1 }
   })
 }
