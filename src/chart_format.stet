@@ -36,7 +36,7 @@ pub spec fn is_heading(line: [u8]) -> Bool {
 }
 
 pub spec fn key_of(line: [u8]) -> [u8] { line.cut(':').0.trim() }
-pub spec fn value_of(line: [u8]) -> [u8] { (line.cut(':').1 else []).trim() }
+spec fn value_of(line: [u8]) -> [u8] { (line.cut(':').1 else []).trim() }
 
 // The value that these lines give to a key, if they have it.
 pub spec fn setting(lines: Lines, key: [u8]) -> [u8]? {
@@ -44,22 +44,22 @@ pub spec fn setting(lines: Lines, key: [u8]) -> [u8]? {
   value_of(lines[at])
 }
 
-pub spec fn are_booms(words: Lines, booms: [Length], unit_name: [u8]) -> Bool {
+spec fn are_booms(words: Lines, booms: [Length], unit_name: [u8]) -> Bool {
   words.size == booms.size + 1
     and every i in 0..booms.size { is_length(words[i + 1], booms[i], unit_name) }
 }
 
-pub spec fn is_row(words: Lines, radius: Length, cells: [Cell], unit_name: [u8]) -> Bool {
+spec fn is_row(words: Lines, radius: Length, cells: [Cell], unit_name: [u8]) -> Bool {
   words.size == cells.size + 1
     and is_length(words[0], radius, unit_name)
     and every i in 0..cells.size { is_cell(words[i + 1], cells[i]) }
 }
 
-pub spec fn is_length(word: [u8], length: Length, unit_name: [u8]) -> Bool {
+spec fn is_length(word: [u8], length: Length, unit_name: [u8]) -> Bool {
   figure_in(word) == length.amount and length.unit.name == unit_name
 }
 
-pub spec fn is_cell(word: [u8], cell: Cell) -> Bool {
+spec fn is_cell(word: [u8], cell: Cell) -> Bool {
   if cell is some(capacity) { figure_in(word) == capacity } else { word == "-" }
 }
 
@@ -100,14 +100,14 @@ pub spec fn is_valid_setting(line: [u8]) -> Bool {
       or (key == "interpolation" and (value == "permitted" or value == "forbidden")))
 }
 
-pub spec fn are_valid_booms(words: Lines) -> Bool {
+spec fn are_valid_booms(words: Lines) -> Bool {
   words.size > 0
     and (every word in words { is_number_under(word, 100_000) })
     and every i in 1..words.size { is_less(words[i - 1], words[i]) }
 }
 
 // `width` is how many words the heading has.
-pub spec fn is_valid_row(words: Lines, width: Int, rows_above: Lines) -> Bool {
+spec fn is_valid_row(words: Lines, width: Int, rows_above: Lines) -> Bool {
   words.size == width > 0
     and is_number_under(words[0], 100_000)
     and (every word in words[1..] { word == "-" or is_number_under(word, 1_000_000_000) })

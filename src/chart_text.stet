@@ -34,6 +34,8 @@ data Settings {
 type Stage = in_settings(Settings) | in_table(Chart, LengthUnit)
 
 pub fn parse(text: Str) -> Chart fails ParseError {
+  claim never panics
+
   // The chart has every setting and figure as it's written, and no others.
   claim if succeeds { describes(content(text.lines()), result) }
 
