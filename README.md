@@ -28,7 +28,7 @@ Net capacity    16.430 t
 Margin           0.430 t
 ```
 
-Each option is needed exactly once, so write `--rigging 0kg` if there's none. The exit code is 0 if the lift is accepted, 1 if it's refused, 2 for a mistake in the arguments or the chart, and 3 if the verdict couldn't be written.
+Each option is needed exactly once, so write `--rigging 0kg` if there's none. The exit code is 0 if the lift is accepted, 1 if it's refused, 2 for a mistake in the arguments or the chart, and 3 if the verdict couldn't be written. `--help` checks no lift, and also exits with 0.
 
 ## Units and rounding
 
@@ -85,14 +85,35 @@ fn summary(chart_file: Str) -> Text {
 
 ## What's proved, and what's tested
 
-These are proved of `lift.assess`, for every chart and lift:
+**Reading a chart** (`chart_text.parse`) is proved for every text, against the definition of the format in src/chart_format.stet:
 
-- A lift is refused with no capacity exactly when it's outside the chart or has a blank neighbor.
-- Otherwise the entries reported are exactly its neighbors. The capacity is the lowest of them or, only if the chart permits it, their bilinear interpolation rounded down. It's never more than the highest of them.
+- The chart has the name, units, boom lengths, radii, capacities and blanks that are written, and no others. It permits interpolation only if the text says so.
+- A text is rejected exactly when it breaks the format, as with a repeated setting, a bad number, a short row or lengths out of order. If the error names a line, it's the first with a mistake.
+- It never crashes.
+
+Every chart, however it's built, has increasing axes and complete rows. `Chart.new` and `add_row` refuse only what would break that.
+
+**Assessing a lift** (`lift.assess`) is proved for every chart and lift:
+
+- A lift is refused with no capacity exactly when it's outside the chart or has a blank neighbor. The reason given is the first that applies of the boom length, the radius and a blank.
+- Inside the chart, the entries reported are exactly its neighbors, each once. The capacity is the lowest of them or, only if the chart permits it, their bilinear interpolation rounded down. It's never more than the highest of them, and the verdict names the method that was used.
 - The margin is that capacity less the load, the hook and the rigging, and the lift is accepted exactly when the margin isn't negative.
-- Rounding never increases the margin. Rounding the three weights costs less than 0.003 of the chart's unit, and rounding an interpolation less than 0.001.
+- Rounding never increases the margin. Rounding the three weights costs less than 0.003 of the chart's unit, and rounding an interpolation less than 0.001. Lengths are compared exactly. The claims define each unit's size separately from the code.
 - It never overflows or crashes.
 
-It's also proved that every chart has increasing axes and complete rows, that lengths are compared exactly, and that the command gives a lift exit code 0 only if `assess` accepted it.
+**The command** is proved to do this:
 
-These are only tested: the sizes of the weight units, which the proofs take as given; reading charts, numbers and options; which reason is named when there's no capacity; and the printed report. One test compares the whole command with a separate plain model, on generated charts and loads right at the limit. Nothing can check that a chart was copied correctly from the maker's.
+- It assesses at most one lift, with the five values in its options, on the chart that's written in the file that it was given.
+- A length or a weight that it reads has the number and the unit that were written.
+- It exits with 0 only if that lift was accepted (or for `--help`), and with 1 only if it was refused. Either way, it has printed just the report on that verdict, which begins with ACCEPTED or REFUSED to match.
+- It exits with 2 exactly when the arguments, the file or the chart couldn't be read, and with 3 exactly when writing the report failed.
+
+**The proofs stop** at Stet's standard library, which they trust to split the command line, read the file and turn digits into a decimal. The limits on a number's size are checked as it's read. Nothing can check that a chart was copied correctly from the maker's.
+
+**These are only tested:**
+
+- The report after its first word, including the figures as they're printed and the order of the entries.
+- Which flag sets which option, that valid options are accepted, and that a missing or repeated one isn't.
+- Which mistake an error describes, and its wording.
+
+One test compares the command's exit code and its whole report, apart from spacing and the chart's name, with a separate plain model, on generated charts with decimals and loads right at the limit. Another writes out generated charts and reads them back. A script runs the built command on a chart of 1,000 by 1,000 entries.

@@ -1,4 +1,5 @@
-// Reads a chart from text. README.md describes the format, and charts/ has examples.
+// Reads a chart from text. README.md describes the format, chart_format.stet defines it for the
+// claims, and charts/ has examples.
 import ./chart { Cell, Chart, Interpolation, LayoutError }
 import ./chart_format { Lines, content, describes, has_no_mistake, is_heading, may_follow, setting }
 import ./units { Length, LengthUnit, WeightUnit }
@@ -53,6 +54,7 @@ pub fn parse(text: Str) -> Chart fails ParseError {
   var stage: Stage = :in_settings(Settings {})
   lines = text.lines()
   for index, line in lines {
+    // The stage has all that the lines so far say, and none of them had a mistake.
     invariant stage.holds(content(lines[..index]))
     invariant has_no_mistake(lines[..index])
 
