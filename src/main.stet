@@ -60,6 +60,7 @@ fn main() -> u8 {
   }
 
   // The exit code tells what happened. `--help` isn't covered, since it quits inside `cli.read`.
+  claim never uses Exit except [cli.read]
   claim result <= 3
   claim if result == 0 { lift.assess returned :accepted(_) }
   claim if result == 1 { lift.assess returned :overloaded(_) | :unrated(_) }
