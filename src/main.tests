@@ -77,6 +77,13 @@ test "a weight that's left out, repeated, negative or has no unit gets no verdic
   })
 }
 
+test "a lift isn't passed by writing -h for the hook" with scenarios {
+  with_tool(() => {
+    ran = run_command("chart --boom 10m --radius 5m --load 99t -h 200kg --rigging 50kg")
+    expect ran.exit_code == 2 and ran.stdout == ""
+  })
+}
+
 test "a chart that's missing or has a mistake gets no verdict" with scenarios {
   (file, stderr) = each(
     ("absent", "liftcheck: \"absent\": no such file or folder\n"),
