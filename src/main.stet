@@ -42,6 +42,12 @@ spec fn asks_for(options: Options, planned: Lift) -> Bool {
     and planned.rigging == options.rigging
 }
 
+// One argument can't describe a lift, so the exit code can't be taken for a verdict on one.
+spec fn asks_only_for_help() -> Bool {
+  (any cli.read<Options> failed e { e.reason == :help })
+    and (last Env.args() returned args and args.size <= 1)
+}
+
 fn main() -> u8 {
   // The only lift that's assessed is the one in the options, on the chart in their file.
   claim lift.assess.calls.size <= 1
@@ -59,16 +65,19 @@ fn main() -> u8 {
     }
   }
 
-  // The exit code tells what happened. `--help` isn't covered, since it quits inside `cli.read`.
-  claim never uses Exit except [cli.read]
+  // The exit code tells what happened, and nothing quits before it's returned.
+  claim Exit.quit never called
   claim result <= 3
-  claim if result == 0 { lift.assess returned :accepted(_) }
+  claim if result == 0 { lift.assess returned :accepted(_) or asks_only_for_help() }
   claim if result == 1 { lift.assess returned :overloaded(_) | :unrated(_) }
-  claim (result == 2) == (cli.read failed _ or io.read_text failed _ or chart_text.parse failed _)
+  claim (result == 2)
+    == ((cli.read failed _ and not asks_only_for_help())
+      or io.read_text failed _
+      or chart_text.parse failed _)
   claim (result == 3) == (io.write_stdout failed _)
 
   // What's printed is the report on that verdict.
-  claim if result <= 1 {
+  claim if result <= 1 and not asks_only_for_help() {
     any lift.assess(chart, planned) returned verdict {
       io.printed() is some(out) and out == report.describe(chart, planned, verdict)
     }
