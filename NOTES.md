@@ -13,6 +13,7 @@
 5. Unless the chart expressly permits interpolation, a lift between entries gets the lowest capacity among its neighbors.
 6. The verdict gives the true margin and the entries that were really used, and a lift isn't refused as too heavy if it fits after rounding.
 7. A chart with a mistake in its layout is rejected, and never guessed at.
+8. The command never exits with 0 when it's given a lift, unless it accepted that lift.
 
 ## Other rules
 - A lift that's exactly on an entry, a row or a column doesn't depend on the blanks beside it.

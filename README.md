@@ -28,7 +28,7 @@ Net capacity    16.430 t
 Margin           0.430 t
 ```
 
-Each option is needed exactly once, so write `--rigging 0kg` if there's none. The exit code is 0 if the lift is accepted, 1 if it's refused, 2 for a mistake in the arguments or the chart, and 3 if the verdict couldn't be written. `--help` checks no lift, and also exits with 0.
+Each option is needed exactly once, so write `--rigging 0kg` if there's none. The exit code is 0 if the lift is accepted, 1 if it's refused, 2 for a mistake in the arguments or the chart, and 3 if the verdict couldn't be written. `--help` or `-h` by itself prints the options and exits with 0. With any other argument it's a mistake.
 
 ## Units and rounding
 
@@ -105,8 +105,8 @@ Every chart, however it's built, has increasing axes and complete rows. `Chart.n
 
 - It assesses at most one lift, with the five values in its options, on the chart that's written in the file that it was given.
 - A length or a weight that it reads has the number and the unit that were written.
-- It exits with 0 only if that lift was accepted (or for `--help`), and with 1 only if it was refused. Either way, it has printed just the report on that verdict, which begins with ACCEPTED or REFUSED to match.
-- It exits with 2 exactly when the arguments, the file or the chart couldn't be read, and with 3 exactly when writing the report failed.
+- It exits with 0 only if that lift was accepted or its one argument asked for help, and with 1 only if the lift was refused. For a lift, it has then printed just the report on that verdict, which begins with ACCEPTED or REFUSED to match.
+- It exits with 2 exactly when the arguments, the file or the chart couldn't be read, or help was asked for among other arguments, and with 3 exactly when writing the report failed.
 
 **The proofs stop** at Stet's standard library, which they trust to split the command line, read the file and turn digits into a decimal. The limits on a number's size are checked as it's read. Nothing can check that a chart was copied correctly from the maker's.
 

@@ -84,7 +84,14 @@ fn main() -> u8 {
   }
 
   // With a repeated option, only the last would count, and a weight would be silently dropped.
-  options = cli.read<Options>("liftcheck", reject_repeats: true) catch e { return cli.report(e) }
+  options = cli.read<Options>("liftcheck", reject_repeats: true, prints_help: false) catch e {
+    // Help exits with 0, like an accepted lift, and -h is an easy slip for --hook.
+    if e.reason == :help and Env.args().size > 1 {
+      return io.report(exit_bad_input, "liftcheck: -h or --help can't go with other arguments")
+    }
+
+    return cli.report(e)
+  }
 
   text = io.read_text(options.chart.path()) catch e {
     return io.report(exit_bad_input, "liftcheck: {e}")

@@ -80,7 +80,16 @@ test "a weight that's left out, repeated, negative or has no unit gets no verdic
 test "a lift isn't passed by writing -h for the hook" with scenarios {
   with_tool(() => {
     ran = run_command("chart --boom 10m --radius 5m --load 99t -h 200kg --rigging 50kg")
-    expect ran.exit_code == 2 and ran.stdout == ""
+    stderr = "liftcheck: -h or --help can't go with other arguments\n"
+    expect ran == CommandResult { exit_code: 2, stderr }
+  })
+}
+
+test "help by itself is printed, and exits with 0" with scenarios {
+  flag = each("-h", "--help")
+  with_tool(() => {
+    ran = run_command(flag)
+    expect ran.exit_code == 0 and ran.stdout.starts_with("usage: liftcheck") and ran.stderr == ""
   })
 }
 
