@@ -151,6 +151,13 @@ test "a row can't hide in a comment that ends with a carriage return alone" {
   expect mistake_in_table("10\r\r\n\r3 50\r") == "none"
 }
 
+// A word processor writes a vertical tab or U+2028 for Shift+Enter.
+test "a row can't hide in a comment that ends with another kind of line break" {
+  line_break = each("\u{b}", "\u{c}", "\u{85}", "\u{2028}", "\u{2029}")
+  text = "{units_lines}radius/boom 10\n3 50\n# note{line_break}5 -\n8 20"
+  expect parse(text) fails ParseError { line: some(5), .. }
+}
+
 test "nothing but rows can follow the table" {
   line = each("interpolation: permitted", "weight unit: kg", "name: 5", "radius/boom 20")
   expect parse("{units_lines}radius/boom 10\n3 50\n{line}") fails ParseError { line: some(5), .. }
