@@ -77,7 +77,7 @@ pub spec fn has_no_mistake(lines: Lines) -> Bool {
 
 // Whether a line is allowed after these lines of content.
 pub spec fn may_follow(earlier: Lines, line: [u8]) -> Bool {
-  if line.trim().has('\r') { return false }
+  if not shows_as_one_line(line.trim()) { return false }
   if not has_content(line) { return true }
   if earlier.find_where(other => is_heading(other)) is some(at) {
     is_valid_row(line.word_list(), earlier[at].word_list().size, earlier[at + 1..])
@@ -88,6 +88,13 @@ pub spec fn may_follow(earlier: Lines, line: [u8]) -> Bool {
   } else {
     is_valid_setting(line) and setting(earlier, key_of(line)) is none
   }
+}
+
+// Whether it has none of Unicode's line breaks, and no code below a space's but the tab. Those can
+// start a line, or move a terminal's cursor back over a comment's #.
+spec fn shows_as_one_line(line: [u8]) -> Bool {
+  (every byte in line { byte >= ' ' or byte == '\t' })
+    and every line_break in ["\u{85}", "\u{2028}", "\u{2029}"] { not line.contains(line_break) }
 }
 
 pub spec fn is_valid_setting(line: [u8]) -> Bool {

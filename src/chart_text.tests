@@ -158,6 +158,19 @@ test "a row can't hide in a comment that ends with another kind of line break" {
   expect parse(text) fails ParseError { line: some(5), .. }
 }
 
+test "a name or a comment can hold any character that keeps it on one line, and no other" {
+  start = each("name: ", "# ")
+  for code in u32(0)..0x3000 {
+    character = Char.of(code) else panic("the surrogates come later")
+    text = "{start}a{character}b\n{units_lines}radius/boom 10\n3 50"
+    if code is 0..=8 | 10..=31 | 0x85 | 0x2028 | 0x2029 {
+      expect parse(text) fails ParseError { .. }
+    } else {
+      expect parse(text).name == if start == "# " { "" } else { "a{character}b" }
+    }
+  }
+}
+
 test "nothing but rows can follow the table" {
   line = each("interpolation: permitted", "weight unit: kg", "name: 5", "radius/boom 20")
   expect parse("{units_lines}radius/boom 10\n3 50\n{line}") fails ParseError { line: some(5), .. }
