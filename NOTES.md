@@ -22,4 +22,4 @@
 - If both the boom length and the radius are outside the chart, the refusal names the boom length.
 - A number with more than three decimals is rejected and not rounded, unless the rest are zeros.
 - A setting that's unknown, repeated or below the table's heading makes the chart invalid, as does a table with no rows.
-- A chart's lines end with LF or CR LF. A carriage return in the middle of a line makes the chart invalid, even in a comment, where it could hide a row.
+- A chart's lines end with LF or CR LF. Any other line break (CR, vertical tab, form feed, U+0085, U+2028 or U+2029), or any code below 32 but a tab, makes the chart invalid, even in a comment, where it could hide a row. A CR or a form feed at either end of a line is just white space.

@@ -11,7 +11,7 @@ const heading = "radius/boom"
 pub data ParseError { line: Int?, problem: Problem }
 
 pub type Problem =
-  | stray_return
+  | break_or_control
   | not_a_setting
   | unknown_setting(Text)
   | repeated_setting(Text)
@@ -94,8 +94,8 @@ fn Stage.read_line(edit self, line: Str) fails Problem {
     if (old self).holds(earlier) { succeeds == may_follow(earlier, line) }
   }
 
-  // An editor shows this as two lines, and the second would be lost if the first were a comment.
-  if line.trim().has('\r') { fail :stray_return }
+  // This may be shown as two lines, and the second would be lost if the first were a comment.
+  if has_break_or_control(line.trim()) { fail :break_or_control }
 
   words = line.words().list()
   if words.is_empty() or words[0].starts_with("#") { return }
@@ -112,6 +112,13 @@ fn Stage.read_line(edit self, line: Str) fails Problem {
       so_far.add_row(radius, cells) catch e { fail :layout(e) }
     }
   }
+}
+
+fn has_break_or_control(line: Str) -> Bool {
+  line.bytes.any(byte => byte < ' ' and byte != '\t')
+    or line.contains("\u{85}")    // next line
+    or line.contains("\u{2028}")  // line separator
+    or line.contains("\u{2029}")  // paragraph separator
 }
 
 fn Settings.read_line(edit self, line: Str) fails Problem {
@@ -189,7 +196,8 @@ pub ParseError is Shown {
 pub Problem is Shown {
   fn text(self) -> Text {
     match self {
-      :stray_return => "found a carriage return inside the line: end each line with LF or CR LF"
+      :break_or_control =>
+        "found a line break or a control character inside the line: end each line with LF or CR LF"
       :not_a_setting => "expected a setting such as \"weight unit: t\", or \"{heading}\""
       :unknown_setting(key) => "there's no setting named \"{key}\""
       :repeated_setting(key) => "\"{key}\" is set twice"

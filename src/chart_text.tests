@@ -145,10 +145,14 @@ test "a bad number's message says what to write" {
 
 test "a row can't hide in a comment that ends with a carriage return alone" {
   expect mistake_in_table("10\n3 50\n# note\r5 -\n8 20")
-    == "line 5: found a carriage return inside the line: end each line with LF or CR LF"
+    == "line 5: found a line break or a control character inside the line: "
+      + "end each line with LF or CR LF"
 
   // At either end of a line it hides nothing.
   expect mistake_in_table("10\r\r\n\r3 50\r") == "none"
+
+  // Nor does the form feed that begins a page in text from a PDF.
+  expect mistake_in_table("10\n3 50\n\u{c}5 30") == "none"
 }
 
 // A word processor writes a vertical tab or U+2028 for Shift+Enter.
