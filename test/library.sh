@@ -9,14 +9,16 @@ cd planner
 stet add "$library" cranes/liftcheck
 
 cat > src/main.tests <<'END'
-import cranes/liftcheck { Length, Lift, Weight }
+import cranes/liftcheck { Chart, Length, Lift, Weight }
 
 const chart_file = "length unit: m\nweight unit: t\nradius/boom 10 20\n5 32 28\n8 17 -"
 
+fn meters(amount: liftcheck.LengthAmount) -> Length { Length { amount, unit: :m } }
+
 fn lift_at(boom: liftcheck.LengthAmount, load: liftcheck.WeightAmount) -> Lift {
   Lift {
-    boom: Length { amount: boom, unit: :m },
-    radius: Length { amount: 6, unit: :m },
+    boom: meters(boom),
+    radius: meters(6),
     load: Weight { amount: load, unit: :t },
     hook: Weight { amount: 450, unit: :kg },
     rigging: Weight { amount: 120, unit: :kg },
@@ -26,6 +28,32 @@ fn lift_at(boom: liftcheck.LengthAmount, load: liftcheck.WeightAmount) -> Lift {
 test "a lift is checked against a chart" {
   verdict = liftcheck.assess(liftcheck.parse(chart_file), lift_at(10, 16))
   expect verdict is :accepted(found) and found.margin == 0.43
+    and found.rating.entries.map(entry => entry.capacity else 0) == [32, 17]
+}
+
+test "each kind of refusal can be told apart, and described" {
+  chart = liftcheck.parse(chart_file)
+  expect liftcheck.assess(chart, lift_at(10, 17)) is :overloaded(found) and found.margin == -0.57
+  expect liftcheck.assess(chart, lift_at(15, 1)) is :unrated(:blank(_))
+  expect liftcheck.assess(chart, lift_at(21, 1)) is :unrated(:boom_outside)
+
+  heavy = lift_at(10, 17)
+  expect liftcheck.describe(chart, heavy, liftcheck.assess(chart, heavy))
+    .starts_with("REFUSED: overloaded by 0.57 t")
+}
+
+test "a chart is built without text, and a mistake in one can be caught" {
+  var chart = Chart.new("", :t, :forbidden, [meters(10), meters(20)])
+  chart.add_row(meters(5), [32, 28])
+  chart.add_row(meters(8), [17, none])
+  expect chart == liftcheck.parse(chart_file)
+
+  expect chart.add_row(meters(9), [1]) fails liftcheck.LayoutError.wrong_cell_count(2, 1)
+  expect liftcheck.parse("") fails liftcheck.ParseError { problem: :no_table, .. }
+}
+
+test "lengths and weights are read from text" {
+  expect Length.read("6m") == meters(6) and Weight.read("450 kg") == lift_at(10, 16).hook
 }
 END
 
