@@ -57,12 +57,10 @@ A lift's *neighbors* are the entry that it's on, the two that it's between on a 
 
 ## The library
 
-The library is every module in src/ but main.stet, and does no input or output. From a module beside them:
+Add it to a Stet project with `stet add PATH cranes/liftcheck`, where PATH is this folder and `cranes` is any scope that you like. liftcheck.stet lists what it offers. It does no input or output.
 
 ```stet
-import ./chart_text
-import ./lift { Lift }
-import ./units { Length, Weight }
+import cranes/liftcheck { Length, Lift, Weight }
 
 fn summary(chart_file: Str) -> Text {
   planned = Lift {
@@ -73,7 +71,7 @@ fn summary(chart_file: Str) -> Text {
     rigging: Weight { amount: 120, unit: :kg },
   }
 
-  match lift.assess(chart_text.parse(chart_file), planned) {
+  match liftcheck.assess(liftcheck.parse(chart_file), planned) {
     :accepted(found) => "fits, with {found.margin} {found.unit.name} to spare"
     :overloaded(found) => "too heavy for a capacity of {found.rating.capacity} {found.unit.name}"
     :unrated(_) => "outside the chart, or depends on a blank entry"
@@ -81,7 +79,7 @@ fn summary(chart_file: Str) -> Text {
 }
 ```
 
-`found.rating.entries` lists the entries used, and `report.describe` writes the command's report. To build a chart without text, call `Chart.new` and `add_row` in chart.stet.
+`found.rating.entries` lists the entries used, and `liftcheck.describe` writes the command's report. To build a chart without text, call `Chart.new` and `add_row`.
 
 ## What's proved, and what's tested
 
@@ -115,5 +113,6 @@ Every chart, however it's built, has increasing axes and complete rows. `Chart.n
 - The report after its first word, including the figures as they're printed and the order of the entries.
 - Which flag sets which option, that valid options are accepted, and that a missing or repeated one isn't.
 - Which mistake an error describes, and its wording.
+- That `parse`, `assess` and `describe` in liftcheck.stet just call the proved functions of those names. A script tries them from another project.
 
 One test compares the command's exit code and its whole report, apart from spacing and the chart's name, with a separate plain model, on generated charts with decimals and loads right at the limit. Another writes out generated charts and reads them back. A script runs the built command on a chart of 1,000 by 1,000 entries.

@@ -44,7 +44,7 @@ pub spec fn Axis.is_neighbor(self, index: Int, length: Length) -> Bool {
 }
 
 // Finds a length's neighbors, or returns none if it's outside.
-pub fn Axis.bracket(self, length: Length) -> Bracket? {
+internal fn Axis.bracket(self, length: Length) -> Bracket? {
   claim (result is none) == @is_outside(length)
   claim if result is some(found) {
     every index: Int {

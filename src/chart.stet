@@ -40,7 +40,7 @@ pub fn Chart.new(
   weight_unit: WeightUnit,
   interpolation: Interpolation,
   boom_lengths: [Length],
-) -> Chart {
+) -> Chart fails LayoutError {
   claim succeeds == axis.is_increasing(boom_lengths)
   claim if succeeds {
     result.booms.marks == boom_lengths and result.rows.is_empty()
@@ -61,7 +61,7 @@ pub fn Chart.new(
 }
 
 // Adds the row for a radius that's greater than any so far.
-pub fn Chart.add_row(edit self, radius: Length, take cells: List<Cell>) {
+pub fn Chart.add_row(edit self, radius: Length, take cells: List<Cell>) fails LayoutError {
   claim succeeds
     == (cells.size == @booms.marks.size and axis.is_increasing(old @radii.marks + [radius]))
 

@@ -30,7 +30,7 @@ pub type ExactLength = Int where 0 <= it < 1_000_000_000_000
 
 // Lengths are only compared on this scale. To round one in either direction could move a lift onto
 // an entry, and so past a lower or a blank neighbor, or back inside the chart.
-pub fn Length.exact(self) -> ExactLength {
+internal fn Length.exact(self) -> ExactLength {
   // Other claims rely on this function, so it has its own. An inch is 25.4 mm.
   claim result
     == @amount.units * match @unit {

@@ -1,0 +1,46 @@
+// The library, as other projects import it. The work is done by the modules in src/.
+pub module
+
+import ./src/axis
+import ./src/chart
+import ./src/chart_text
+import ./src/lift
+import ./src/rating
+import ./src/report
+import ./src/units
+
+pub type Figure = units.Figure
+pub type Length = units.Length
+pub type LengthAmount = units.LengthAmount
+pub type LengthUnit = units.LengthUnit
+pub type Weight = units.Weight
+pub type WeightAmount = units.WeightAmount
+pub type WeightUnit = units.WeightUnit
+
+pub type Chart = chart.Chart
+pub type Axis = axis.Axis
+pub type Cell = chart.Cell
+pub type Interpolation = chart.Interpolation
+pub type LayoutError = chart.LayoutError
+pub type ParseError = chart_text.ParseError
+pub type Problem = chart_text.Problem
+
+pub type Lift = lift.Lift
+pub type Verdict = lift.Verdict
+pub type Assessment = lift.Assessment
+pub type Margin = lift.Margin
+pub type Rating = rating.Rating
+pub type Method = rating.Method
+pub type Entry = rating.Entry
+pub type Unrated = rating.Unrated
+
+// Reads a chart in the format that README.md describes.
+pub fn parse(text: Str) -> Chart fails ParseError { chart_text.parse(text) }
+
+// Finds the chart's capacity, deducts the hook and the rigging, and says whether the load fits.
+pub fn assess(load_chart: Chart, planned: Lift) -> Verdict { lift.assess(load_chart, planned) }
+
+// Writes the command's report. The verdict has to be the one for this chart and this lift.
+pub fn describe(load_chart: Chart, planned: Lift, verdict: Verdict) -> Text {
+  report.describe(load_chart, planned, verdict)
+}
