@@ -77,6 +77,18 @@ test "a weight that's left out, repeated, negative or has no unit gets no verdic
   })
 }
 
+test "each option is needed exactly once" with scenarios {
+  options = ["--boom 10m", "--radius 5m", "--load 1t", "--hook 200kg", "--rigging 50kg"]
+  chosen = options[each(0..options.size)]
+  others = options.filter(option => option != chosen).join(" ")
+  (given, complaint) = each(("", "is needed"), (" {chosen} {chosen}", "was given twice"))
+
+  with_tool(() => {
+    stderr = "liftcheck: {chosen.cut(' ').0} {complaint} (see --help)\n"
+    expect run_command("chart {others}{given}") == CommandResult { exit_code: 2, stderr }
+  })
+}
+
 test "a lift isn't passed by writing -h for the hook" with scenarios {
   with_tool(() => {
     ran = run_command("chart --boom 10m --radius 5m --load 99t -h 200kg --rigging 50kg")

@@ -65,6 +65,13 @@ test "a lift outside the chart is told what the chart covers" {
     == "REFUSED: the radius 2 m is outside the chart, which is empty\n\nLift: boom 10 m, radius 2 m\n"
 }
 
+// The end of a name is often all that tells one of a crane's charts from another.
+test "a chart's name is printed in full" {
+  name = "Example 50 t mobile crane, 12 t counterweight, 360°, outriggers half extended"
+  text = report_at(Chart.new(name, :t, :forbidden, [meters(10)]), meters(10), meters(2))
+  expect text.lines()[2] == "Chart: {name}"
+}
+
 test "a chart's name can't overwrite the verdict on a terminal" {
   forged = Chart.new("\u{1b}[2A\rACCEPTED", :t, :forbidden, [meters(10)])
   text = report_at(forged, meters(10), meters(2))
