@@ -4,6 +4,9 @@
 - **What if a chart doesn't say whether interpolation is permitted?** The spec says that each chart does, and also that permission has to be express. A silent chart is read, and treated as forbidding it.
 - **What if a maker permits interpolation along the radius, but not between boom lengths?** The spec has one yes or no for each chart, so permission covers both. Mark such a chart as forbidding it.
 - **Does a load that exactly equals the net capacity fit?** It's taken to fit, with a margin of 0. The spec names no safety factor, so none is applied.
+- **Should a comment be allowed among a table's rows?** It is, so a row that's commented out, or whose radius was pasted from a spreadsheet as `#REF!`, is skipped. A lift there is rated from the rows on either side, even if the skipped row was blank. The alternative is to reject comments below the heading.
+- **Should `25.000kg` be rejected as unclear?** It's read as 25 kg, though some planners write 25 tonnes that way. The report shows it as it was read. The alternative is to reject exactly three decimals in kg and lb.
+- **Does a maker's 0 mean that no lift is allowed?** An entry of 0 is taken as a capacity, so a chart that permits interpolation gives 25 t halfway between 50 t and 0. The alternative is to treat it as a blank. Write `-` for such an entry.
 
 ## Rules that must always hold
 1. A lift is never accepted unless the load, the hook and the rigging together fit within the capacity.
@@ -18,7 +21,7 @@
 ## Other rules
 - A lift that's exactly on an entry, a row or a column doesn't depend on the blanks beside it.
 - Interpolation never reaches across a blank, or past the chart's edge.
-- Capacities needn't fall as the boom or the radius grows, since those in real charts don't always. An entry of 0 is a capacity, and not a blank.
+- Capacities needn't fall as the boom or the radius grows, since those in real charts don't always.
 - If both the boom length and the radius are outside the chart, the refusal names the boom length.
 - A number with more than three decimals is rejected and not rounded, unless the rest are zeros.
 - A setting that's unknown, repeated or below the table's heading makes the chart invalid, as does a table with no rows.
