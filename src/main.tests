@@ -124,3 +124,26 @@ test "a verdict that can't be written exits with 3" with scenarios {
     expect process.wait_for_exit(1m) == 3
   })
 }
+
+// The heading is on line 5, unless there's a line break in `setting`.
+fn crane_chart(rows: Str, setting: Str = "") -> Text {
+  "name: Test crane\nlength unit: m\nweight unit: t\n{setting}\nradius/boom 10 20\n{rows}"
+}
+
+fn with_chart(text: Str, scene: fn()) {
+  scenarios.run(main, autostart: false, files: [("chart", text.bytes)], scene)
+}
+
+test "a spoiled row isn't skipped as a comment, even after the last row" with scenarios {
+  (rows, radius, line) = each(
+    ("3 50 30\n#REF! - -\n8 17 18\n", "5m", 7),
+    ("3 50 30\n5 - -\n8 17 18\n  # checked against the maker's book\n", "3m", 9),
+  )
+
+  with_chart(crane_chart(rows), () => {
+    stderr = "liftcheck: chart: line {line}: expected a row, but the line begins with #: "
+      + "comments go above the heading, \"radius/boom\"\n"
+    expect run_command("chart --boom 10m --radius {radius} --load 16t --hook 450kg --rigging 0kg")
+      == CommandResult { exit_code: 2, stderr }
+  })
+}
