@@ -13,6 +13,14 @@ pub spec fn has_content(line: [u8]) -> Bool {
   words.size > 0 and not words[0].starts_with("#")
 }
 
+spec fn is_empty_line(line: [u8]) -> Bool { line.word_list().size == 0 }
+
+// How many lines below the heading have anything on them, or none if there's no heading.
+pub spec fn lines_in_table(lines: Lines) -> Int? {
+  at = try lines.find_where(line => is_heading(line))
+  lines[at + 1..].count(line => not is_empty_line(line))
+}
+
 // Whether the chart has just the settings and the table in these lines of content.
 pub spec fn describes(lines: Lines, chart: Chart) -> Bool {
   at = lines.find_where(line => is_heading(line)) else return false
@@ -78,7 +86,7 @@ pub spec fn has_no_mistake(lines: Lines) -> Bool {
 // Whether a line is allowed after these lines of content.
 pub spec fn may_follow(earlier: Lines, line: [u8]) -> Bool {
   if not shows_as_one_line(line.trim()) { return false }
-  if not has_content(line) { return true }
+  if is_empty_line(line) { return true }
   if earlier.find_where(other => is_heading(other)) is some(at) {
     is_valid_row(line.word_list(), earlier[at].word_list().size, earlier[at + 1..])
   } else if is_heading(line) {
@@ -86,7 +94,7 @@ pub spec fn may_follow(earlier: Lines, line: [u8]) -> Bool {
       and setting(earlier, "weight unit") is not none
       and are_valid_booms(line.word_list()[1..])
   } else {
-    is_valid_setting(line) and setting(earlier, key_of(line)) is none
+    not has_content(line) or (is_valid_setting(line) and setting(earlier, key_of(line)) is none)
   }
 }
 

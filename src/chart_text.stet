@@ -40,6 +40,11 @@ pub fn parse(text: Str) -> Chart fails ParseError {
   // The chart has every setting and figure as it's written, and no others.
   claim if succeeds { describes(content(text.lines()), result) }
 
+  // No line below the heading is skipped, unless it's empty.
+  claim if succeeds {
+    chart_format.lines_in_table(text.lines()) == result.rows.size
+  }
+
   // It's rejected just when it has a mistake, and the line that's named is the first with one.
   claim succeeds == chart_format.is_well_formed(text.lines())
   claim if fails error {
