@@ -4,7 +4,6 @@
 - **What if a chart doesn't say whether interpolation is permitted?** The spec says that each chart does, and also that permission has to be express. A silent chart is read, and treated as forbidding it.
 - **What if a maker permits interpolation along the radius, but not between boom lengths?** The spec has one yes or no for each chart, so permission covers both. Mark such a chart as forbidding it.
 - **Does a load that exactly equals the net capacity fit?** It's taken to fit, with a margin of 0. The spec names no safety factor, so none is applied.
-- **Should a comment be allowed among a table's rows?** It is, so a row that's commented out, or whose radius was pasted from a spreadsheet as `#REF!`, is skipped. A lift there is rated from the rows on either side, even if the skipped row was blank. The alternative is to reject comments below the heading.
 - **Should `25.000kg` be rejected as unclear?** It's read as 25 kg, though some planners write 25 tonnes that way. The report shows it as it was read. The alternative is to reject exactly three decimals in kg and lb.
 - **Does a maker's 0 mean that no lift is allowed?** An entry of 0 is taken as a capacity, so a chart that permits interpolation gives 25 t halfway between 50 t and 0. The alternative is to treat it as a blank. Write `-` for such an entry.
 
@@ -17,6 +16,7 @@
 6. The verdict gives the true margin and the entries that were really used, and a lift isn't refused as too heavy if it fits after rounding.
 7. A chart with a mistake in its layout is rejected, and never guessed at.
 8. The command never exits with 0 when it's given a lift, unless it accepted that lift.
+9. Every line below a chart's heading that isn't empty is one of its rows, or the chart is rejected.
 
 ## Other rules
 - A lift that's exactly on an entry, a row or a column doesn't depend on the blanks beside it.
@@ -25,4 +25,4 @@
 - If both the boom length and the radius are outside the chart, the refusal names the boom length.
 - A number with more than three decimals is rejected and not rounded, unless the rest are zeros.
 - A setting that's unknown, repeated or below the table's heading makes the chart invalid, as does a table with no rows.
-- A chart's lines end with LF or CR LF. Any other line break (CR, vertical tab, form feed, U+0085, U+2028 or U+2029), or any code below 32 but a tab, makes the chart invalid, even in a comment, where it could hide a row. A CR or a form feed at either end of a line is just white space.
+- A chart's lines end with LF or CR LF. Any other line break (CR, vertical tab, form feed, U+0085, U+2028 or U+2029), or any code below 32 but a tab, makes the chart invalid, even in a comment, where it could hide a line. A CR or a form feed at either end of a line is just white space.

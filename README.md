@@ -39,7 +39,7 @@ Lengths are compared exactly, so 32.808 ft is between entries on a chart that li
 ## Charts
 
 ```text
-# A line that begins with # is a comment.
+# Above the table, a line that begins with # is a comment.
 name: Example crane
 length unit: m
 weight unit: t
@@ -52,6 +52,8 @@ radius/boom   10    20    30
 ```
 
 The two units are required. `interpolation` is `permitted` or `forbidden`, and is forbidden if it's left out. Boom lengths go across and radii go down, both increasing, with spaces or tabs between the numbers. Every row needs an entry for each boom length, with `-` for a blank. The capacities are gross, before any deduction. charts/ has two examples, with made-up figures.
+
+Comments go above the `radius/boom` heading. Below it, even after the last row, a line that begins with `#` makes the chart invalid, since it could be a row that a spreadsheet spoiled with `#REF!`. Empty lines are allowed anywhere.
 
 A lift's *neighbors* are the entry that it's on, the two that it's between on a row or a column, or else the four around it.
 
@@ -86,7 +88,8 @@ fn summary(chart_file: Str) -> Text {
 **Reading a chart** (`chart_text.parse`) is proved for every text, against the definition of the format in src/chart_format.stet:
 
 - The chart has the name, units, boom lengths, radii, capacities and blanks that are written, and no others. It permits interpolation only if the text says so.
-- A text is rejected exactly when it breaks the format, as with a repeated setting, a bad number, a short row or lengths out of order. If the error names a line, it's the first with a mistake.
+- Every line below the heading is one of the chart's rows, unless it's empty or only white space.
+- A text is rejected exactly when it breaks the format, as with a repeated setting, a bad number, a short row, a comment below the heading or lengths out of order. If the error names a line, it's the first with a mistake.
 - It never crashes.
 
 Every chart, however it's built, has increasing axes and complete rows. `Chart.new` and `add_row` refuse only what would break that.

@@ -12,6 +12,7 @@ pub data ParseError { line: Int?, problem: Problem }
 
 pub type Problem =
   | break_or_control
+  | comment_in_table
   | not_a_setting
   | unknown_setting(Text)
   | repeated_setting(Text)
@@ -62,6 +63,7 @@ pub fn parse(text: Str) -> Chart fails ParseError {
     // The stage has all that the lines so far say, and none of them had a mistake.
     invariant stage.holds(content(lines[..index]))
     invariant has_no_mistake(lines[..index])
+    invariant chart_format.lines_in_table(lines[..index]) == stage.row_count()
 
     stage.read_line(line) catch problem { fail ParseError { line: index + 1, problem } }
   }
@@ -79,6 +81,10 @@ spec fn Stage.holds(self, lines: Lines) -> Bool {
       and so_far.booms.marks.size > 0
       and so_far.booms.marks[0].unit == length_unit
   }
+}
+
+spec fn Stage.row_count(self) -> Int? {
+  if self is :in_table(so_far, _) { so_far.rows.size } else { none }
 }
 
 spec fn Settings.holds(self, lines: Lines) -> Bool {
@@ -99,11 +105,14 @@ fn Stage.read_line(edit self, line: Str) fails Problem {
     if (old self).holds(earlier) { succeeds == may_follow(earlier, line) }
   }
 
+  // In the table, what looks like a comment may be a row that a spreadsheet spoiled with #REF!
+  words = line.words().list()
+  is_comment = not words.is_empty() and words[0].starts_with("#")
+  if is_comment and self is :in_table(..) { fail :comment_in_table }
+
   // This may be shown as two lines, and the second would be lost if the first were a comment.
   if has_break_or_control(line.trim()) { fail :break_or_control }
-
-  words = line.words().list()
-  if words.is_empty() or words[0].starts_with("#") { return }
+  if words.is_empty() or is_comment { return }
 
   match edit self {
     :in_settings(settings) => if words[0] == heading {
@@ -203,6 +212,8 @@ pub Problem is Shown {
     match self {
       :break_or_control =>
         "found a line break or a control character inside the line: end each line with LF or CR LF"
+      :comment_in_table =>
+        "expected a row, but the line begins with #: comments go above the heading, \"{heading}\""
       :not_a_setting => "expected a setting such as \"weight unit: t\", or \"{heading}\""
       :unknown_setting(key) => "there's no setting named \"{key}\""
       :repeated_setting(key) => "\"{key}\" is set twice"

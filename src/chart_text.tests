@@ -12,11 +12,12 @@ test "a chart is read with its settings, axes and blanks" {
     weight unit: t
     length unit: m
     interpolation: permitted
+      # Another
 
     radius/boom  10  20  30
     3            50  30  -
     5            32  28  14
-      # Another
+
     8            17  18  15
     12           -   9   8
     """
@@ -143,9 +144,29 @@ test "a bad number's message says what to write" {
       + "or - for a blank"
 }
 
-test "a row can't hide in a comment that ends with a carriage return alone" {
-  expect mistake_in_table("10\n3 50\n# note\r5 -\n8 20")
-    == "line 5: found a line break or a control character inside the line: "
+const comment_mistake =
+  `expected a row, but the line begins with #: comments go above the heading, "radius/boom"`
+
+test "a comment is a mistake anywhere below the heading, but an empty line isn't" {
+  var lines: List<Text> = ["10", "3 50", "8 20"]
+  at = each(1..=3)
+  lines.insert(at, each("", "  ", "\t", "\u{c}"))
+  expect mistake_in_table(lines.join("\n")) == "none"
+
+  lines[at] += each("#", "# note", "#REF! -", "#5 30", "##### 30")
+  expect mistake_in_table(lines.join("\n")) == "line {3 + at}: {comment_mistake}"
+}
+
+test "of a comment in the table and another mistake, the earlier is named" {
+  expect mistake_in_table("10\n# note\n3 n/a") == "line 4: {comment_mistake}"
+  expect mistake_in_table("10\n3 n/a\n# note").starts_with(`line 4: "n/a" isn't a capacity`)
+  expect mistake_in_table("10\n# no rows") == "line 4: {comment_mistake}"
+}
+
+test "a line can't hide in a comment that ends with a carriage return alone" {
+  expect mistake_in_table("10\n3 50\n# note\r5 -\n8 20") == "line 5: {comment_mistake}"
+  expect mistake_in("{units_lines}# note\rradius/boom 10\n3 50")
+    == "line 3: found a line break or a control character inside the line: "
       + "end each line with LF or CR LF"
 
   // At either end of a line it hides nothing.
