@@ -147,3 +147,20 @@ test "a spoiled row isn't skipped as a comment, even after the last row" with sc
       == CommandResult { exit_code: 2, stderr }
   })
 }
+
+const crane_rows = "3 50 30\n5 - -\n8 17 18\n"
+
+const unclear = "unclear, since the point could mark thousands. Write 25.000kg as 25000kg or 25kg, "
+  + "and 1.125lb as 1125lb or 1.1250lb (see --help)"
+
+test "a weight whose point could mark thousands gets no verdict" with scenarios {
+  (weights, option) = each(
+    ("--load 25.000kg --hook 450kg --rigging 0kg", "--load"),
+    ("--load 16t --hook 450kg --rigging 1.200lb", "--rigging"),
+  )
+
+  with_chart(crane_chart(crane_rows), () => {
+    expect run_command("chart --boom 10m --radius 8m {weights}")
+      == CommandResult { exit_code: 2, stderr: "liftcheck: {option}: {unclear}\n" }
+  })
+}
