@@ -8,16 +8,17 @@ import ./chart_format
 import ./chart_text
 import ./lift { Lift }
 import ./report
-import ./units { Length, Weight }
+import ./units { Length }
+import ./written { WrittenWeight }
 
 // Checks a crane lift against a load chart. Exits with 0 if it's accepted, and 1 if it's refused.
 data Options {
   chart: cli.File,
-  boom: Length,     // the boom length, as in 24m or 80ft
-  radius: Length,   // the horizontal distance from the pivot to the load
-  load: Weight,     // the weight of the load, as in 3.2t, 3200kg or 7000lb
-  hook: Weight,     // the weight of the hook block
-  rigging: Weight,  // the total weight of the slings and shackles
+  boom: Length,            // the boom length, as in 24m or 80ft
+  radius: Length,          // the horizontal distance from the pivot to the load
+  load: WrittenWeight,     // the weight of the load, as in 3.2t, 3200kg or 7000lb
+  hook: WrittenWeight,     // the weight of the hook block
+  rigging: WrittenWeight,  // the total weight of the slings and shackles
 }
 
 Options is cli.Cli {
@@ -37,9 +38,15 @@ const exit_output_lost: u8 = 3
 spec fn asks_for(options: Options, planned: Lift) -> Bool {
   planned.boom == options.boom
     and planned.radius == options.radius
-    and planned.load == options.load
-    and planned.hook == options.hook
-    and planned.rigging == options.rigging
+    and planned.load == options.load.weight
+    and planned.hook == options.hook.weight
+    and planned.rigging == options.rigging.weight
+}
+
+spec fn has_clear_weights(options: Options) -> Bool {
+  every given in [options.load, options.hook, options.rigging] {
+    not written.is_unclear(given.text)
+  }
 }
 
 // One argument can't describe a lift, so the exit code can't be taken for a verdict on one.
@@ -62,6 +69,13 @@ fn main() -> u8 {
           and chart_format.is_well_formed(text.lines())
           and chart_format.describes(chart_format.content(text.lines()), chart)
       }
+    }
+  }
+
+  // There's no verdict on a weight whose point could mark thousands.
+  claim before lift.assess(_, planned) {
+    any cli.read<Options>(_, _, _, _, _) returned options {
+      asks_for(options, planned) and has_clear_weights(options)
     }
   }
 
@@ -104,9 +118,9 @@ fn main() -> u8 {
   planned = Lift {
     boom: options.boom,
     radius: options.radius,
-    load: options.load,
-    hook: options.hook,
-    rigging: options.rigging,
+    load: options.load.weight,
+    hook: options.hook.weight,
+    rigging: options.rigging.weight,
   }
 
   verdict = lift.assess(chart, planned)

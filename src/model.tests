@@ -48,8 +48,14 @@ fn decimal(thousandths: Int) -> Text {
 
 fn short(thousandths: Int) -> Text { decimal(thousandths).without_trailing_zeros() }
 fn Distance.argument(self) -> Text { "{decimal(@amount)}{@ruler.name}" }
-fn Mass.argument(self) -> Text { "{decimal(@amount)}{@scale.name}" }
 fn Distance.shown(self) -> Text { "{short(@amount)} {@ruler.name}" }
+
+// Whether it's unclear when it's written with three decimals.
+fn Mass.is_unclear(self) -> Bool { @scale != :t and 1000 <= @amount < 1_000_000 }
+
+fn Mass.argument(self, clarify: Bool) -> Text {
+  "{decimal(@amount)}{if clarify and @is_unclear() { "0" } else { "" }}{@scale.name}"
+}
 
 fn Table.cell(self, row: Int, column: Int) -> Int? {
   if @blank % 16 == row * 3 + column { none } else { @capacities[row][column] }
@@ -160,6 +166,10 @@ fn Table.deduction_line(self, label: Str, mass: Mass) -> Text {
   }
 }
 
+fn weight_arguments(weights: [(Str, Mass)], clarify: Bool) -> Text {
+  weights.map(((option, mass)) => "{option} {mass.argument(clarify)}").join(" ")
+}
+
 // Drops the blank lines and the padding, which report.tests covers.
 fn unpadded(report: Str) -> List<Text> {
   report.lines().filter(line => not line.is_blank()).map(line => line.words().list().join(" "))
@@ -209,12 +219,16 @@ test "the command agrees with a plain model" (
     ]
   }
 
+  place = "chart --boom {boom.argument()} --radius {radius.argument()}"
+  weights = [("--load", load), ("--hook", hook), ("--rigging", rigging)]
   scenarios.run(main.main, autostart: false, files: [("chart", chart.file().bytes)], () => {
-    ran = run_command(
-      "chart --boom {boom.argument()} --radius {radius.argument()} --load {load.argument()} "
-        + "--hook {hook.argument()} --rigging {rigging.argument()}"
-    )
+    if weights.first_where(((_, mass)) => mass.is_unclear()) is some((option, _)) {
+      stopped = run_command("{place} {weight_arguments(weights, clarify: false)}")
+      expect stopped.exit_code == 2 and stopped.stdout == ""
+      expect stopped.stderr.starts_with("liftcheck: {option}: unclear")
+    }
 
+    ran = run_command("{place} {weight_arguments(weights, clarify: true)}")
     expect unpadded(ran.stdout) == expected
     expect ran.exit_code == if is_accepted { 0 } else { 1 }
   })

@@ -72,13 +72,13 @@ pub spec fn figure_in(word: [u8]) -> Figure? {
 }
 
 // Whether a text is this number and then this unit's name, with only white space between them.
-spec fn spells(text: [u8], amount: Figure, unit_name: [u8]) -> Bool {
+pub spec fn spells(text: [u8], amount: Figure, unit_name: [u8]) -> Bool {
   any end in 0..=text.size {
     figure_in(text[..end]) == amount and text[end..].trim_start_chars(white_space) == unit_name
   }
 }
 
-const white_space = ascii_set(" \t\n\r\u{c}")
+pub const white_space = ascii_set(" \t\n\r\u{c}")
 const figure_characters = ascii_set("0123456789.")
 
 // Signs and exponents are refused, since in a chart they're likelier to be slips than meant.
