@@ -4,7 +4,7 @@
 - **What if a chart doesn't say whether interpolation is permitted?** The spec says that each chart does, and also that permission has to be express. A silent chart is read, and treated as forbidding it.
 - **What if a maker permits interpolation along the radius, but not between boom lengths?** The spec has one yes or no for each chart, so permission covers both. Mark such a chart as forbidding it.
 - **Does a load that exactly equals the net capacity fit?** It's taken to fit, with a margin of 0. The spec names no safety factor, so none is applied.
-- **Should `25.000kg` be rejected as unclear?** It's read as 25 kg, though some planners write 25 tonnes that way. The report shows it as it was read. The alternative is to reject exactly three decimals in kg and lb.
+- **Should the library's `Weight.read` refuse an unclear weight too?** The rule is for weights given to the command, so `Weight.read("25.000kg")` is 25 kg. It has to read back whatever a weight prints, such as `1.125 kg`. A program that passes it a planner's text gets no protection.
 - **Does a maker's 0 mean that no lift is allowed?** An entry of 0 is taken as a capacity, so a chart that permits interpolation gives 25 t halfway between 50 t and 0. The alternative is to treat it as a blank. Write `-` for such an entry.
 
 ## Rules that must always hold
@@ -17,6 +17,7 @@
 7. A chart with a mistake in its layout is rejected, and never guessed at.
 8. The command never exits with 0 when it's given a lift, unless it accepted that lift.
 9. Every line below a chart's heading that isn't empty is one of its rows, or the chart is rejected.
+10. The command never gives a verdict on an unclear weight: one in kg or lb that's at least 1, under 1,000, and has exactly three digits after its point.
 
 ## Other rules
 - A lift that's exactly on an entry, a row or a column doesn't depend on the blanks beside it.

@@ -34,6 +34,10 @@ Each option is needed exactly once, so write `--rigging 0kg` if there's none. Th
 
 Lengths are in `m` or `ft`, and weights in `kg`, `t` (1,000 kg, never a US ton) or `lb`. A lift can mix them, whatever the chart uses. A number has a decimal point, up to three decimals and no thousands separator. Lengths have to be under 100,000 and weights under 1,000,000,000.
 
+Many planners write 25 tonnes as `25.000kg`, so the command won't guess. A load, a hook or a rigging in `kg` or `lb` is *unclear* if it's at least 1, under 1,000, and has exactly three digits after its point, and that's a mistake in the arguments. Write `25000kg` or `25kg`. If you do mean three decimals, add a zero, as in `450.1250kg`.
+
+The rule goes no further. In `16.250t`, `450.25kg`, `0.125kg` and `1250.125kg` the point is a decimal point, as it is in every length, in a chart's own figures and in the library, including `Weight.read`. So `25.000` in a chart in kg is 25 kg.
+
 Lengths are compared exactly, so 32.808 ft is between entries on a chart that lists 10 m. Weights are worked in thousandths of the chart's unit. The load, the hook and the rigging are each rounded up, and an interpolated capacity is rounded down.
 
 ## Charts
@@ -106,6 +110,7 @@ Every chart, however it's built, has increasing axes and complete rows. `Chart.n
 
 - It assesses at most one lift, with the five values in its options, on the chart that's written in the file that it was given.
 - A length or a weight that it reads has the number and the unit that were written.
+- It never gives a verdict on a weight that's unclear.
 - It exits with 0 only if that lift was accepted or its one argument asked for help, and with 1 only if the lift was refused. For a lift, it has then printed just the report on that verdict, which begins with ACCEPTED or REFUSED to match.
 - It exits with 2 exactly when the arguments, the file or the chart couldn't be read, or help was asked for among other arguments, and with 3 exactly when writing the report failed.
 

@@ -9,16 +9,16 @@ import ./chart_text
 import ./lift { Lift }
 import ./report
 import ./units { Length }
-import ./written { WrittenWeight }
+import ./written { ClearWeight }
 
 // Checks a crane lift against a load chart. Exits with 0 if it's accepted, and 1 if it's refused.
 data Options {
   chart: cli.File,
-  boom: Length,            // the boom length, as in 24m or 80ft
-  radius: Length,          // the horizontal distance from the pivot to the load
-  load: WrittenWeight,     // the weight of the load, as in 3.2t, 3200kg or 7000lb
-  hook: WrittenWeight,     // the weight of the hook block
-  rigging: WrittenWeight,  // the total weight of the slings and shackles
+  boom: Length,          // the boom length, as in 24m or 80ft
+  radius: Length,        // the horizontal distance from the pivot to the load
+  load: ClearWeight,     // the weight of the load, as in 3.2t, 3200kg or 7000lb
+  hook: ClearWeight,     // the weight of the hook block
+  rigging: ClearWeight,  // the total weight of the slings and shackles
 }
 
 Options is cli.Cli {

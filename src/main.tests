@@ -156,11 +156,53 @@ const unclear = "unclear, since the point could mark thousands. Write 25.000kg a
 test "a weight whose point could mark thousands gets no verdict" with scenarios {
   (weights, option) = each(
     ("--load 25.000kg --hook 450kg --rigging 0kg", "--load"),
+    ("--load 16t --hook=1.250kg --rigging 0kg", "--hook"),
     ("--load 16t --hook 450kg --rigging 1.200lb", "--rigging"),
   )
 
   with_chart(crane_chart(crane_rows), () => {
     expect run_command("chart --boom 10m --radius 8m {weights}")
       == CommandResult { exit_code: 2, stderr: "liftcheck: {option}: {unclear}\n" }
+  })
+}
+
+test "each way that's suggested for an unclear weight is read as it's written" with scenarios {
+  (load, shown) = each(
+    ("25000kg", "25000 kg"),
+    ("25kg", "25 kg"),
+    ("1125lb", "1125 lb"),
+    ("1.1250lb", "1.125 lb"),
+  )
+
+  with_chart(crane_chart(crane_rows), () => {
+    ran = run_command("chart --boom 10m --radius 3m --load {load} --hook 0t --rigging 0t")
+    expect ran.exit_code == 0 and ran.stdout.contains("(given as {shown})")
+  })
+}
+
+test "clear weights, comments above the heading and empty lines are all allowed" with scenarios {
+  rows = "\n3 50 30\n\n5 - -\n8 17 18\n\n"
+  stdout = """
+    ACCEPTED: the margin is 0.298 t
+
+    Chart: Test crane
+    Lift: boom 10 m, radius 8 m
+
+    Entry used:
+      boom  radius  capacity
+      10 m     8 m      17 t
+
+    Chart capacity  17.000 t
+      less hook      0.451 t  (given as 450.25 kg)
+      less rigging   0.001 t  (given as 0.125 kg)
+    Net capacity    16.548 t
+      less load     16.250 t
+    Margin           0.298 t
+
+    """
+
+  with_chart("# Made-up figures.\n{crane_chart(rows, "# Outriggers out.")}", () => {
+    weights = "--load 16.250t --hook 450.25kg --rigging 0.125kg"
+    expect run_command("chart --boom 10m --radius 8m {weights}") == CommandResult { stdout }
   })
 }

@@ -89,7 +89,7 @@ fn read_figure(text: Str) -> Figure? {
   Figure.read(text)
 }
 
-fn split_unit(text: Str) -> (Str, Str) {
+pub fn split_unit(text: Str) -> (Str, Str) {
   end = text.skip(0, figure_characters)
   (text[..end], text[end..].trim_start())
 }

@@ -5,6 +5,18 @@ import ./units { Weight, figure_in, spells, white_space }
 pub type WrittenWeight { pub readonly text: Text, pub readonly weight: Weight }
   claim spells(@text, @weight.amount, @weight.unit.name)
 
+pub type ClearWeight = WrittenWeight
+  where it.is_clear(),
+    "unclear, since the point could mark thousands. Write 25.000kg as 25000kg or 25kg, and 1.125lb as 1125lb or 1.1250lb"
+
+pub fn WrittenWeight.is_clear(self) -> Bool {
+  claim result == not is_unclear(@text)
+
+  (number, _) = units.split_unit(@text)
+  has_three_decimals = number.size >= 4 and number[number.size - 4] == '.'
+  not (has_three_decimals and @weight.unit is :kg | :lb and 1 <= @weight.amount < 1000)
+}
+
 // Whether a text is a number from 1 to under 1,000, with exactly three digits after its point, and
 // then kg or lb.
 pub spec fn is_unclear(text: [u8]) -> Bool {
