@@ -19,6 +19,11 @@ pub type Chart {
   claim @rows.size == @radii.marks.size
   claim every row in @rows { row.size == @booms.marks.size }
 
+  // Some makers print 0 where no lift is allowed, so it's never kept as a capacity.
+  claim every row in @rows {
+    every cell in row { cell != 0 }
+  }
+
 pub type LayoutError =
   | boom_out_of_order(Length)
   | radius_out_of_order(Length)

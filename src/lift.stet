@@ -59,6 +59,11 @@ pub fn assess(chart: Chart, lift: Lift) -> Verdict {
         or every entry in found.rating.entries { bears(entry, chart, lift) })
   }
 
+  // No lift is rated from an entry that allows nothing.
+  claim if result is :accepted(found) | :overloaded(found) {
+    every entry in found.rating.entries { entry.capacity is some(listed) and listed > 0 }
+  }
+
   rated = rating.rate(chart, lift.boom, lift.radius) catch reason { return :unrated(reason) }
 
   unit = chart.weight_unit

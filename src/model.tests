@@ -31,6 +31,7 @@ data Table {
   radius_gaps: [Gap; 3],
   capacities: [[Listed; 3]; 3],
   blank: u8,  // The entry with this number, modulo 16, is blank, if there is one.
+  zero: u8,   // Likewise for an entry of 0.
 }
 
 data Distance { amount: Int, ruler: Ruler }
@@ -57,8 +58,14 @@ fn Mass.argument(self, clarify: Bool) -> Text {
   "{decimal(@amount)}{if clarify and @is_unclear() { "0" } else { "" }}{@scale.name}"
 }
 
+fn Table.printed(self, row: Int, column: Int) -> Int? {
+  if @blank % 16 == row * 3 + column { return none }
+  if @zero % 16 == row * 3 + column { 0 } else { @capacities[row][column] }
+}
+
+// An entry of zero counts as a blank.
 fn Table.cell(self, row: Int, column: Int) -> Int? {
-  if @blank % 16 == row * 3 + column { none } else { @capacities[row][column] }
+  if @printed(row, column) is some(n) and n > 0 { n } else { none }
 }
 
 fn Table.file(self) -> Text {
@@ -69,7 +76,7 @@ fn Table.file(self) -> Text {
   for row, radius in marks(@radius_gaps) {
     text += "\n{short(radius)}"
     for column in 0..3 {
-      text += if @cell(row, column) is some(n) { " {short(n)}" } else { " -" }
+      text += if @printed(row, column) is some(n) { " {short(n)}" } else { " -" }
     }
   }
 
