@@ -5,13 +5,12 @@
 - **What if a maker permits interpolation along the radius, but not between boom lengths?** The spec has one yes or no for each chart, so permission covers both. Mark such a chart as forbidding it.
 - **Does a load that exactly equals the net capacity fit?** It's taken to fit, with a margin of 0. The spec names no safety factor, so none is applied.
 - **Should the library's `Weight.read` refuse an unclear weight too?** The rule is for weights given to the command, so `Weight.read("25.000kg")` is 25 kg. It has to read back whatever a weight prints, such as `1.125 kg`. A program that passes it a planner's text gets no protection.
-- **Does a maker's 0 mean that no lift is allowed?** An entry of 0 is taken as a capacity, so a chart that permits interpolation gives 25 t halfway between 50 t and 0. The alternative is to treat it as a blank. Write `-` for such an entry.
 
 ## Rules that must always hold
 1. A lift is never accepted unless the load, the hook and the rigging together fit within the capacity.
 2. Rounding never helps a lift, whatever units it and the chart are in.
 3. A lift outside the chart is always refused.
-4. A lift that depends on a blank entry is always refused.
+4. A lift that depends on a blank entry or an entry of zero is always refused.
 5. Unless the chart expressly permits interpolation, a lift between entries gets the lowest capacity among its neighbors.
 6. The verdict gives the true margin and the entries that were really used, and a lift isn't refused as too heavy if it fits after rounding.
 7. A chart with a mistake in its layout is rejected, and never guessed at.
@@ -20,7 +19,8 @@
 10. The command never gives a verdict on an unclear weight: one in kg or lb that's at least 1, under 1,000, and has exactly three digits after its point.
 
 ## Other rules
-- A lift that's exactly on an entry, a row or a column doesn't depend on the blanks beside it.
+- A lift that's exactly on an entry, a row or a column doesn't depend on the blanks or zeros beside it.
+- An entry of zero is reported as `blank`, and refuses even a lift with no load. An entry of 0.001 is a capacity, and a boom length or a radius can be 0.
 - Interpolation never reaches across a blank, or past the chart's edge.
 - Capacities needn't fall as the boom or the radius grows, since those in real charts don't always.
 - If both the boom length and the radius are outside the chart, the refusal names the boom length.

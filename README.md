@@ -55,7 +55,7 @@ radius/boom   10    20    30
 8             17    18    15
 ```
 
-The two units are required. `interpolation` is `permitted` or `forbidden`, and is forbidden if it's left out. Boom lengths go across and radii go down, both increasing, with spaces or tabs between the numbers. Every row needs an entry for each boom length, with `-` for a blank. The capacities are gross, before any deduction. charts/ has two examples, with made-up figures.
+The two units are required. `interpolation` is `permitted` or `forbidden`, and is forbidden if it's left out. Boom lengths go across and radii go down, both increasing, with spaces or tabs between the numbers. Every row needs an entry for each boom length, with `-` for a blank. An entry of zero, however it's written, is a blank too, since some makers print 0 where no lift is allowed. The capacities are gross, before any deduction. charts/ has two examples, with made-up figures.
 
 Comments go above the `radius/boom` heading. Below it, even after the last row, a line that begins with `#` makes the chart invalid, since it could be a row that a spreadsheet spoiled with `#REF!`. Empty lines are allowed anywhere.
 
@@ -85,22 +85,22 @@ fn summary(chart_file: Str) -> Text {
 }
 ```
 
-`found.rating.entries` lists the entries used, and `liftcheck.describe` writes the command's report. To build a chart without text, call `Chart.new` and `add_row`.
+`found.rating.entries` lists the entries used, and `liftcheck.describe` writes the command's report. To build a chart without text, call `Chart.new` and `add_row`, which stores an entry of zero as a blank.
 
 ## What's proved, and what's tested
 
 **Reading a chart** (`chart_text.parse`) is proved for every text, against the definition of the format in src/chart_format.stet:
 
-- The chart has the name, units, boom lengths, radii, capacities and blanks that are written, and no others. It permits interpolation only if the text says so.
+- The chart has the name, units, boom lengths, radii, capacities and blanks that are written, and no others, with a blank for each entry of zero. It permits interpolation only if the text says so.
 - Every line below the heading is one of the chart's rows, unless it's empty or only white space.
 - A text is rejected exactly when it breaks the format, as with a repeated setting, a bad number, a short row, a comment below the heading or lengths out of order. If the error names a line, it's the first with a mistake.
 - It never crashes.
 
-Every chart, however it's built, has increasing axes and complete rows. `Chart.new` and `add_row` refuse only what would break that.
+Every chart, however it's built, has increasing axes, complete rows and no capacity of zero. `Chart.new` and `add_row` refuse only lengths out of order or a row of the wrong size. `add_row` turns each zero into a blank, and keeps every other entry as it's given.
 
 **Assessing a lift** (`lift.assess`) is proved for every chart and lift:
 
-- A lift is refused with no capacity exactly when it's outside the chart or has a blank neighbor. The reason given is the first that applies of the boom length, the radius and a blank.
+- A lift is refused with no capacity exactly when it's outside the chart or has a blank neighbor, which includes one that was given as zero. The reason given is the first that applies of the boom length, the radius and a blank.
 - Inside the chart, the entries reported are exactly its neighbors, each once. The capacity is the lowest of them or, only if the chart permits it, their bilinear interpolation rounded down. It's never more than the highest of them, and the verdict names the method that was used.
 - The margin is that capacity less the load, the hook and the rigging, and the lift is accepted exactly when the margin isn't negative.
 - Rounding never increases the margin. Rounding the three weights costs less than 0.003 of the chart's unit, and rounding an interpolation less than 0.001. Lengths are compared exactly. The claims define each unit's size separately from the code.

@@ -65,13 +65,14 @@ pub fn Chart.new(
   Chart { name, weight_unit, interpolation, booms, radii: Axis.new(), rows: [] }
 }
 
-// Adds the row for a radius that's greater than any so far.
+// Adds the row for a radius that's greater than any so far. An entry of zero becomes a blank.
 pub fn Chart.add_row(edit self, radius: Length, take cells: List<Cell>) fails LayoutError {
   claim succeeds
     == (cells.size == @booms.marks.size and axis.is_increasing(old @radii.marks + [radius]))
 
   claim if succeeds {
-    @radii.marks == old @radii.marks + [radius] and @rows == old @rows + [old cells]
+    @radii.marks == old @radii.marks + [radius]
+      and @rows == old @rows + [(old cells).map(cell => if cell == 0 { none } else { cell })]
   }
 
   claim identical(self, Chart { ..old self, radii: @radii, rows: @rows })
@@ -80,5 +81,9 @@ pub fn Chart.add_row(edit self, radius: Length, take cells: List<Cell>) fails La
   expected = @booms.marks.size
   if cells.size != expected { fail LayoutError.wrong_cell_count(expected, cells.size) }
   if not @radii.add(radius) { fail LayoutError.radius_out_of_order(radius) }
+  for edit cell in cells {
+    if cell == 0 { cell = none }
+  }
+
   @rows.push(cells)
 }

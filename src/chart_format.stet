@@ -68,7 +68,11 @@ spec fn is_length(word: [u8], length: Length, unit_name: [u8]) -> Bool {
 }
 
 spec fn is_cell(word: [u8], cell: Cell) -> Bool {
-  if cell is some(capacity) { figure_in(word) == capacity } else { word == "-" }
+  if cell is some(capacity) {
+    figure_in(word) == capacity and capacity > 0
+  } else {
+    word == "-" or figure_in(word) == 0
+  }
 }
 
 // Whether no line has a mistake, and there's a table with a row.

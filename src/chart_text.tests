@@ -41,7 +41,13 @@ test "capacities, boom lengths and radii keep their decimals" {
   fine = parse("{units_lines}radius/boom 10.25 10.5\n3.5 0.001 0\n3.501 12.050 -")
   expect fine.booms.marks == [meters(10.25), meters(10.5)]
   expect fine.radii.marks == [meters(3.5), meters(3.501)]
-  expect fine.rows == [[0.001, 0], [12.05, none]]
+  expect fine.rows == [[0.001, none], [12.05, none]]
+}
+
+test "a zero is a blank only where it's an entry" {
+  zeros = parse("{units_lines}radius/boom 0 10\n0 50 0")
+  expect zeros.booms.marks == [meters(0), meters(10)] and zeros.radii.marks == [meters(0)]
+  expect zeros.rows == [[50, none]]
 }
 
 type Amounts = List<LengthAmount> where 1 <= it.size <= 5

@@ -53,7 +53,7 @@ test "even an empty hook is refused outside the chart or beside a blank" {
 
 test "the heaviest weights are refused without overflow" {
   var chart = Chart.new("light", :lb, :forbidden, [meters(15)])
-  chart.add_row(meters(4), [0])
+  chart.add_row(meters(4), [0.001])
   most = "999999999.999t"
   expect assess(chart, lift_of(most, most, most)) is :overloaded(_)
 }

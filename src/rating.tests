@@ -1,3 +1,4 @@
+import ./chart { Interpolation }
 import ./helpers { feet, meters, sample_chart }
 import ./units { LengthAmount }
 
@@ -72,4 +73,33 @@ test "a lift on or next to a blank entry has no capacity" {
   )
 
   expect rate(sample_chart(each(:forbidden, :permitted)), boom, radius) fails :blank(_)
+}
+
+// A chart that's built by calls, with `entry` at 20 m and 8 m.
+fn chart_with(entry: Cell, interpolation: Interpolation) -> Chart {
+  var built = Chart.new("", :t, interpolation, [meters(10), meters(20)])
+  built.add_row(meters(4), [50, 30])
+  built.add_row(meters(8), [17, entry])
+  built
+}
+
+test "an entry of zero is a blank, but one of 0.001 is a capacity" {
+  interpolation = each(Interpolation.all)
+  boom = meters(each(10.001, 20))
+  radius = meters(each(4.001, 8))
+  expect rate(chart_with(0, interpolation), boom, radius) fails :blank(_)
+  expect rate(chart_with(0.001, interpolation), boom, radius).capacity >= 0.001
+}
+
+test "a lift on an entry, a row or a column beside a zero doesn't depend on it" {
+  interpolation = each(Interpolation.all)
+  (boom, radius) = each(
+    (meters(20), meters(4)),
+    (meters(10), meters(8)),
+    (meters(15), meters(4)),
+    (meters(10), meters(6)),
+  )
+
+  expect rate(chart_with(0, interpolation), boom, radius)
+    == rate(chart_with(9, interpolation), boom, radius)
 }
