@@ -1,9 +1,6 @@
 # Notes
 
 ## Open questions about the spec
-- **What if a chart doesn't say whether interpolation is permitted?** The spec says that each chart does, and also that permission has to be express. A silent chart is read, and treated as forbidding it.
-- **What if a maker permits interpolation along the radius, but not between boom lengths?** The spec has one yes or no for each chart, so permission covers both. Mark such a chart as forbidding it.
-- **Does a load that exactly equals the net capacity fit?** It's taken to fit, with a margin of 0. The spec names no safety factor, so none is applied.
 - **Should the library's `Weight.read` refuse an unclear weight too?** The rule is for weights given to the command, so `Weight.read("25.000kg")` is 25 kg. It has to read back whatever a weight prints, such as `1.125 kg`. A program that passes it a planner's text gets no protection.
 
 ## Rules that must always hold
@@ -19,6 +16,9 @@
 10. The command never gives a verdict on an unclear weight: one in kg or lb that's at least 1, under 1,000, and has exactly three digits after its point.
 
 ## Other rules
+- A chart that's silent on interpolation forbids it.
+- Permission to interpolate covers both the boom length and the radius. If a maker permits only one, mark the chart as forbidding it.
+- A load that fits exactly is accepted, with a margin of 0. No safety factor is applied.
 - A lift that's exactly on an entry, a row or a column doesn't depend on the blanks or zeros beside it.
 - An entry of zero is reported as `blank`, and refuses even a lift with no load. An entry of 0.001 is a capacity, and a boom length or a radius can be 0.
 - Interpolation never reaches across a blank, or past the chart's edge.
