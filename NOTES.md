@@ -1,7 +1,7 @@
 # Notes
 
 ## Open questions about the spec
-- **Should the library's `Weight.read` refuse an unclear weight too?** The rule is for weights given to the command, so `Weight.read("25.000kg")` is 25 kg. It has to read back whatever a weight prints, such as `1.125 kg`. A program that passes it a planner's text gets no protection.
+- **Which row is a stretch's "nearest", on a chart that mixes units?** It's taken to be the stretch's row that's nearest to the end in question, so an end that's on a row is just that row, and a stretch's two ends can differ in unit. The other reading is the row nearest the crane, for both ends.
 
 ## Rules that must always hold
 1. A lift is never accepted unless the load, the hook and the rigging together fit within the capacity.
@@ -11,9 +11,12 @@
 5. Unless the chart expressly permits interpolation, a lift between entries gets the lowest capacity among its neighbors.
 6. The verdict gives the true margin and the entries that were really used, and a lift isn't refused as too heavy if it fits after rounding.
 7. A chart with a mistake in its layout is rejected, and never guessed at.
-8. The command never exits with 0 when it's given a lift, unless it accepted that lift.
+8. The command never exits with 0 when it's given a lift, unless it accepted that lift. For an envelope, it never exits with 0 unless some boom will do.
 9. Every line below a chart's heading that isn't empty is one of its rows, or the chart is rejected.
-10. The command never gives a verdict on an unclear weight: one in kg or lb that's at least 1, under 1,000, and has exactly three digits after its point.
+10. The command never gives a verdict or an envelope for an unclear weight: one in kg or lb that's at least 1, under 1,000, and has exactly three digits after its point.
+11. The single check accepts the lift at every radius within a stretch, in any unit.
+12. Every accepted radius that's a whole number of thousandths of the chart's unit is in a stretch.
+13. A move gets `yes` exactly when the lift is accepted all the way, and its least margin is the true one.
 
 ## Other rules
 - A chart that's silent on interpolation forbids it.
@@ -27,3 +30,8 @@
 - A number with more than three decimals is rejected and not rounded, unless the rest are zeros.
 - A setting that's unknown, repeated or below the table's heading makes the chart invalid, as does a table with no rows.
 - A chart's lines end with LF or CR LF. Any other line break (CR, vertical tab, form feed, U+0085, U+2028 or U+2029), or any code below 32 but a tab, makes the chart invalid, even in a comment, where it could hide a line. A CR or a form feed at either end of a line is just white space.
+- The library's `Weight.read` reads `25.000kg` as 25 kg. Only the command refuses an unclear weight.
+- Margins along a move tie if the single check gives the same figure for them, after its rounding.
+- If a move's least margin is at the pick or the set, it's shown as it was given, even if that's also a row. If the pick and the set are the same radius in two units, the set is shown.
+- On a chart that mixes units, the next row can be less than 0.001 past a stretch's far end. If the lift is accepted again at 0.001 past it, the word in brackets says why that row is refused.
+- An end is a length like any other, so it's under 100,000. One that takes its unit from a row in feet stops at 99,999.999 ft, even if the next row is in meters and the lift is accepted further out.
