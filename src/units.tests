@@ -69,3 +69,7 @@ test "what's printed reads back the same" (some_length: Length, some_weight: Wei
   expect Length.read("{some_length}") == some_length
   expect Weight.read("{some_weight}") == some_weight
 }
+
+test "the library takes the point in 25.000kg for a decimal point" {
+  expect Weight.read("25.000kg") == Weight { amount: 25, unit: :kg }
+}
