@@ -1,5 +1,6 @@
 // Short ways for the tests to write lengths, weights and charts.
-import ./chart { Chart, Interpolation }
+import ./chart { Cell, Chart, Interpolation }
+import ./sweep { Sweep }
 import ./units { Length, LengthAmount, Weight }
 
 pub fn meters(amount: LengthAmount) -> Length { Length { amount, unit: :m } }
@@ -14,4 +15,16 @@ pub fn sample_chart(interpolation: Interpolation) -> Chart {
   chart.add_row(meters(8), [17, 18, 15])
   chart.add_row(meters(12), [none, 9, 8])
   chart
+}
+
+// A chart with just a 10 m boom, whose capacities are in tonnes.
+pub fn one_column(interpolation: Interpolation, rows: [(Length, Cell)]) -> Chart {
+  var chart = Chart.new("", :t, interpolation, [meters(10)])
+  for (radius, cell) in rows { chart.add_row(radius, [cell]) }
+  chart
+}
+
+// A load on a boom of that many meters, with no hook or rigging.
+pub fn sweep_of(load: Str, boom: LengthAmount = 10) -> Sweep {
+  Sweep { boom: meters(boom), load: weight(load), hook: weight("0t"), rigging: weight("0t") }
 }

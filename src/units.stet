@@ -5,7 +5,8 @@ pub type Figure = Decimal(3)
 
 // These limits are far beyond any crane. They let an interpolation, which multiplies a weight by
 // two lengths, be worked out exactly in 128 bits.
-pub type LengthAmount = Figure where 0 <= it < 100_000
+pub const length_limit: Figure = 100_000
+pub type LengthAmount = Figure where 0 <= it < length_limit
 pub type WeightAmount = Figure where 0 <= it < 1_000_000_000
 
 // `size` is in tenths of a millimeter. A foot is exactly 0.3048 m.
