@@ -1,0 +1,44 @@
+import ./helpers { feet, meters, sample_chart, weight }
+
+fn plan_of(load: Str) -> Plan {
+  Plan { load: weight(load), hook: weight("0t"), rigging: weight("0t") }
+}
+
+fn usable_booms(plan: Plan) -> List<Length> {
+  survey(sample_chart(:forbidden), plan).reaches
+    .filter(reach => reach.will_do)
+    .map(reach => reach.boom)
+}
+
+test "with no move, each boom that has a stretch will do" {
+  expect usable_booms(plan_of("15t")) == [meters(10), meters(20), meters(30)]
+  expect usable_booms(plan_of("30t")) == [meters(10), meters(20)]
+  expect usable_booms(plan_of("50.001t")).is_empty()
+}
+
+test "with a move, a stretch isn't enough" {
+  plan = Plan { ..plan_of("8.5t"), move: Move { pick: meters(6), set: meters(11) } }
+  found = survey(sample_chart(:forbidden), plan)
+  expect found.reaches.all(reach => reach.stretches.size == 1)
+  expect found.usable_count() == 1 and usable_booms(plan) == [meters(20)]
+  expect found.reaches[1].least == LeastMargin { margin: 0.5, radius: meters(11) }
+}
+
+test "a boom that's given is the only one covered, even between columns or off the chart" {
+  expect usable_booms(Plan { ..plan_of("1t"), boom: feet(50) }) == [feet(50)]
+
+  boom = each(feet(32.808), meters(30.001))
+  expect survey(sample_chart(:permitted), Plan { ..plan_of("1t"), boom }).reaches
+    == [Reach { boom, is_on_chart: false, stretches: [], least: none, will_do: false }]
+}
+
+test "the three weights are each rounded up before they're added" {
+  plan = Plan { load: weight("1000.1kg"), hook: weight("0.1kg"), rigging: weight("1lb") }
+  expect survey(sample_chart(:forbidden), plan).weight == 1.003
+}
+
+test "the heaviest weights are added without overflow, on a chart with nothing in it" {
+  most = weight("999999999.999t")
+  expect survey(Chart.new("", :lb, :permitted, []), Plan { load: most, hook: most, rigging: most })
+    == Envelope { unit: :lb, weight: 6_613_867_865_539.716, reaches: [] }
+}
