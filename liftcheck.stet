@@ -4,9 +4,12 @@ pub module
 import ./src/axis
 import ./src/chart
 import ./src/chart_text
+import ./src/envelope
 import ./src/lift
+import ./src/move
 import ./src/rating
 import ./src/report
+import ./src/stretch
 import ./src/units
 
 pub type Figure = units.Figure
@@ -34,6 +37,14 @@ pub type Method = rating.Method
 pub type Entry = rating.Entry
 pub type Unrated = rating.Unrated
 
+pub type Plan = envelope.Plan
+pub type Move = move.Move
+pub type Envelope = envelope.Envelope
+pub type Reach = envelope.Reach
+pub type Stretch = stretch.Stretch
+pub type Limit = stretch.Limit
+pub type LeastMargin = move.LeastMargin
+
 // Reads a chart in the format that README.md describes.
 pub fn parse(text: Str) -> Chart fails ParseError { chart_text.parse(text) }
 
@@ -43,4 +54,12 @@ pub fn assess(load_chart: Chart, planned: Lift) -> Verdict { lift.assess(load_ch
 // Writes the command's report. The verdict has to be the one for this chart and this lift.
 pub fn describe(load_chart: Chart, planned: Lift, verdict: Verdict) -> Text {
   report.describe(load_chart, planned, verdict)
+}
+
+// Finds where each boom length can carry the load, and which can make the plan's move.
+pub fn survey(load_chart: Chart, plan: Plan) -> Envelope { envelope.survey(load_chart, plan) }
+
+// Writes the report of `--envelope`. The envelope has to be the one for this chart and this plan.
+pub fn describe_envelope(load_chart: Chart, plan: Plan, found: Envelope) -> Text {
+  report.describe_envelope(load_chart, plan, found)
 }

@@ -12,7 +12,7 @@ pub data LeastMargin { margin: Margin, radius: Length }
 
 // Returns none if the lift is refused anywhere on the way. Of equal margins, it returns the one
 // that's furthest out. Between the rows the margin never dips, so only they and the ends are tried.
-pub fn Move.least_margin(self, chart: Chart, sweep: Sweep) -> LeastMargin? {
+internal fn Move.least_margin(self, chart: Chart, sweep: Sweep) -> LeastMargin? {
   (near, far) = if @pick.exact() <= @set.exact() { (@pick, @set) } else { (@set, @pick) }
 
   var least = LeastMargin { margin: try sweep.margin(chart, near), radius: near }

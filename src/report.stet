@@ -1,8 +1,10 @@
-// Writes a verdict for a person to read. Figures are printed in full, so nothing is rounded here.
+// Writes a verdict or an envelope for a person to read. Figures are printed in full, so nothing is
+// rounded here.
 import printf
 import unicode
 import ./axis { Axis }
 import ./chart { Chart }
+import ./envelope { Envelope, Plan, Reach }
 import ./lift { Assessment, Lift, Verdict }
 import ./rating { Entry, Method, Unrated }
 import ./units { Figure, Length, Weight, WeightUnit, with_unit }
@@ -10,11 +12,7 @@ import ./units { Figure, Length, Weight, WeightUnit, with_unit }
 pub fn describe(chart: Chart, lift: Lift, verdict: Verdict) -> Text {
   claim result.starts_with(if verdict is :accepted(_) { "ACCEPTED: " } else { "REFUSED: " })
 
-  var text = "{headline(chart, lift, verdict)}\n\n"
-  if not chart.name.is_empty() {
-    text += "Chart: {printf.replace_control_chars(chart.name)}\n"
-  }
-
+  var text = "{headline(chart, lift, verdict)}\n\n{name_line(chart)}"
   text += "Lift: boom {lift.boom}, radius {lift.radius}\n"
 
   match verdict {
@@ -28,6 +26,10 @@ pub fn describe(chart: Chart, lift: Lift, verdict: Verdict) -> Text {
   }
 
   text
+}
+
+fn name_line(chart: Chart) -> Text {
+  if chart.name.is_empty() { "" } else { "Chart: {printf.replace_control_chars(chart.name)}\n" }
 }
 
 fn headline(chart: Chart, lift: Lift, verdict: Verdict) -> Text {
@@ -87,4 +89,34 @@ fn deduction_row(label: Str, figure: Figure, unit: WeightUnit, given: Weight) ->
   var row = figure_row("  {label}", figure, unit)
   if given.unit != unit { row.push("(given as {given})") }
   row
+}
+
+pub fn describe_envelope(chart: Chart, plan: Plan, found: Envelope) -> Text {
+  var text = "ENVELOPE: {found.usable_count()} of {found.reaches.size} boom lengths will do\n\n"
+  text += name_line(chart)
+  text += "Weight: {with_unit(found.weight, found.unit.name)} "
+  text += "(load {plan.load}, hook {plan.hook}, rigging {plan.rigging})\n"
+  if plan.move is some(move) { text += "Move: {move.pick} to {move.set}\n" }
+
+  text += "\n"
+  for reach in found.reaches {
+    text += "boom {reach.boom}: {stretch_list(reach)}"
+    if plan.move is not none { text += "; {move_answer(reach, found.unit)}" }
+    text += "\n"
+  }
+
+  text
+}
+
+fn stretch_list(reach: Reach) -> Text {
+  if not reach.is_on_chart { return "outside the chart" }
+  if reach.stretches.is_empty() { return "none" }
+  reach.stretches
+    .map(stretch => "{stretch.near} to {stretch.far} ({stretch.limit.name})")
+    .join(", ")
+}
+
+fn move_answer(reach: Reach, unit: WeightUnit) -> Text {
+  least = reach.least else return "no"
+  "yes, least margin {with_unit(least.margin, unit.name)} at {least.radius}"
 }

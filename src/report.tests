@@ -1,4 +1,5 @@
 import ./helpers { feet, meters, sample_chart, weight }
+import ./move { Move }
 
 fn report_at(chart: Chart, boom: Length, radius: Length) -> Text {
   planned = Lift {
@@ -75,5 +76,44 @@ test "a chart's name is printed in full" {
 test "a chart's name can't overwrite the verdict on a terminal" {
   forged = Chart.new("\u{1b}[2A\rACCEPTED", :t, :forbidden, [meters(10)])
   text = report_at(forged, meters(10), meters(2))
+  expect not text.contains("\u{1b}") and not text.contains("\r")
+}
+
+const plan = Plan { load: weight("17t"), hook: weight("0.5t"), rigging: weight("100lb") }
+
+fn envelope_report(chart: Chart, asked: Plan) -> Text {
+  describe_envelope(chart, asked, envelope.survey(chart, asked))
+}
+
+test "an envelope has a line for each boom length" {
+  expect envelope_report(sample_chart(:forbidden), plan) == """
+    ENVELOPE: 2 of 3 boom lengths will do
+
+    Chart: sample
+    Weight: 17.546 t (load 17 t, hook 0.5 t, rigging 100 lb)
+
+    boom 10 m: 3 m to 5 m (overload)
+    boom 20 m: 3 m to 8 m (overload)
+    boom 30 m: none
+
+    """
+}
+
+test "with a move, every boom's line ends with its answer" {
+  moved = Plan { ..plan, move: Move { pick: feet(20), set: meters(4) } }
+  expect envelope_report(sample_chart(:forbidden), moved).lines()[4..] == [
+    "Move: 20 ft to 4 m",
+    "",
+    "boom 10 m: 3 m to 5 m (overload); no",
+    "boom 20 m: 3 m to 8 m (overload); yes, least margin 0.454 t at 20 ft",
+    "boom 30 m: none; no",
+  ]
+
+  expect envelope_report(sample_chart(:forbidden), Plan { ..moved, boom: feet(100) })
+    .ends_with("\n\nboom 100 ft: outside the chart; no\n")
+}
+
+test "a chart's name can't overwrite an envelope's headline either" {
+  text = envelope_report(Chart.new("\u{1b}[2A\rENVELOPE", :t, :forbidden, [meters(10)]), plan)
   expect not text.contains("\u{1b}") and not text.contains("\r")
 }

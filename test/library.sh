@@ -9,7 +9,7 @@ cd planner
 stet add "$library" cranes/liftcheck
 
 cat > src/main.tests <<'END'
-import cranes/liftcheck { Chart, Length, Lift, Weight }
+import cranes/liftcheck { Chart, Length, Lift, Move, Plan, Stretch, Weight }
 
 const chart_file = "length unit: m\nweight unit: t\nradius/boom 10 20\n5 32 28\n8 17 -"
 
@@ -50,6 +50,18 @@ test "a chart is built without text, and a mistake in one can be caught" {
 
   expect chart.add_row(meters(9), [1]) fails liftcheck.LayoutError.wrong_cell_count(2, 1)
   expect liftcheck.parse("") fails liftcheck.ParseError { problem: :no_table, .. }
+}
+
+test "an envelope is found, and described" {
+  chart = liftcheck.parse(chart_file)
+  Lift { load, hook, rigging, .. } = lift_at(10, 16)
+  plan = Plan { load, hook, rigging, move: Move { pick: meters(7), set: meters(5) } }
+  found = liftcheck.survey(chart, plan)
+  expect found.weight == 16.57 and found.usable_count() == 1
+  expect found.reaches[0].least == liftcheck.LeastMargin { margin: 0.43, radius: meters(7) }
+  expect found.reaches[1].stretches == [Stretch { near: meters(5), far: meters(5), limit: :blank }]
+  expect liftcheck.describe_envelope(chart, plan, found)
+    .ends_with("boom 20 m: 5 m to 5 m (blank); no\n")
 }
 
 test "lengths and weights are read from text" {
