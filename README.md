@@ -1,6 +1,6 @@
 # liftcheck
 
-A library and a small command, written in Stet, that check a crane lift against a load chart. They find the capacity, subtract the hook and the rigging, and give a verdict with the margin and the entries used.
+A library and a small command, written in Stet, that check a crane lift against a load chart. They find the capacity, subtract the hook and the rigging, and give a verdict with the margin and the entries used. They also show where a load can go, and on which boom.
 
 ## The command
 
@@ -28,7 +28,32 @@ Net capacity    16.430 t
 Margin           0.430 t
 ```
 
-Each option is needed exactly once, so write `--rigging 0kg` if there's none. The exit code is 0 if the lift is accepted, 1 if it's refused, 2 for a mistake in the arguments or the chart, and 3 if the verdict couldn't be written. `--help` or `-h` by itself prints the options and exits with 0. With any other argument it's a mistake.
+Each of those options is needed exactly once, so write `--rigging 0kg` if there's none. The exit code is 0 if the lift is accepted, 1 if it's refused, 2 for a mistake in the arguments or the chart, and 3 if the verdict couldn't be written. `--help` or `-h` by itself prints the options and exits with 0. With any other argument it's a mistake.
+
+## The envelope
+
+`--envelope`, in place of `--radius`, shows where the load can go on each of the chart's boom lengths. With `--boom` it covers just that one, which may be between columns. `--pick` and `--set` add a move between two radii, in either order and either unit.
+
+```console
+$ out/liftcheck charts/metric.chart --envelope --load 7.5t --hook 450kg --rigging 0.12t --pick 6m --set 11m
+ENVELOPE: 1 of 3 boom lengths will do
+
+Chart: Example 50 t mobile crane, outriggers fully extended
+Weight: 8.07 t (load 7.5 t, hook 450 kg, rigging 0.12 t)
+Move: 6 m to 11 m
+
+boom 10 m: 3 m to 8 m (blank); no
+boom 20 m: 3 m to 12 m (overload); yes, least margin 0.93 t at 11 m
+boom 30 m: 5 m to 8 m (overload); no
+```
+
+`Weight` adds the load, the hook and the rigging, after each is rounded up in the chart's unit.
+
+A boom's line lists each *stretch*, an unbroken range of radii at which the single check accepts the lift, nearest first. Both ends are included, and one that falls between rows is rounded inward, to 0.001 of the chart's unit. The word in brackets says why the lift is refused 0.001 past the far end: `edge` (outside the chart), `blank` or `overload`. A boom with no stretch reads `none`, and one that the chart doesn't cover reads `outside the chart`.
+
+With no move, a boom will do if it has a stretch. With one, it will do only if the lift is accepted at every radius from the pick to the set, which is judged exactly and not by the rounded ends. Its line then gives the least margin on the way, and where that is: the pick, the set or a row between them, and the furthest out on a tie.
+
+The exit code is 0 if some boom will do and 1 if none will, with 2 and 3 as above. It's a mistake to give `--radius` with `--envelope`, `--pick` or `--set` without it, one of those two without the other, or any option twice.
 
 ## Units and rounding
 
@@ -86,6 +111,8 @@ fn summary(chart_file: Str) -> Text {
 ```
 
 `found.rating.entries` lists the entries used, and `liftcheck.describe` writes the command's report. To build a chart without text, call `Chart.new` and `add_row`, which stores an entry of zero as a blank.
+
+`liftcheck.survey(chart, Plan { load, hook, rigging })` returns the envelope as data, and a `Plan` can also have a `boom` and a `move`. The envelope's `reaches` has each boom length's `stretches`, its `least` margin on the move, and whether it `will_do`. `liftcheck.describe_envelope` writes the command's report. If a chart that's built by calls mixes units, each end of a stretch is in the unit of the stretch's row that's nearest to it.
 
 ## What's proved, and what's tested
 

@@ -1,25 +1,39 @@
-// The liftcheck command: reads a chart, checks one lift against it and prints the verdict.
+// The liftcheck command: reads a chart, and prints the verdict on one lift or a load's envelope.
 must only panic explicitly
 
 import cli
 import io
 import system
+import ./chart { Chart }
 import ./chart_format
 import ./chart_text
+import ./envelope { Plan }
 import ./lift { Lift }
+import ./move { Move }
 import ./report
 import ./units { Length }
 import ./written { ClearWeight }
 
 // Checks a crane lift against a load chart. Exits with 0 if it's accepted, and 1 if it's refused.
+// With --envelope, lists the stretches of radii at which each boom length can carry the load.
+// That exits with 0 if some boom will do, for the whole move if there's one, and 1 if none will.
 data Options {
   chart: cli.File,
-  boom: Length,          // the boom length, as in 24m or 80ft
-  radius: Length,        // the horizontal distance from the pivot to the load
+  boom: Length?,         // the boom length, as in 24m or 80ft (optional with --envelope)
+  radius: Length?,       // the horizontal distance from the pivot to the load
   load: ClearWeight,     // the weight of the load, as in 3.2t, 3200kg or 7000lb
   hook: ClearWeight,     // the weight of the hook block
   rigging: ClearWeight,  // the total weight of the slings and shackles
+  envelope: Bool,        // in place of --radius, show where the load can go, and on which boom
+  pick: Length?,         // with --envelope and --set, the radius at which a move starts
+  set: Length?,          // with --envelope and --pick, the radius at which it ends
 }
+  where not envelope or radius is none, "--radius can't go with --envelope",
+    envelope or (pick is none and set is none), "--pick and --set need --envelope",
+    pick is none or set is not none, "--set is needed with --pick",
+    set is none or pick is not none, "--pick is needed with --set",
+    envelope or boom is not none, "--boom is needed",
+    envelope or radius is not none, "--radius is needed"
 
 Options is cli.Cli {
   chart as "CHART",
@@ -27,7 +41,9 @@ Options is cli.Cli {
   radius as "--radius LENGTH",
   load as "--load WEIGHT",
   hook as "--hook WEIGHT",
-  rigging as "--rigging WEIGHT"
+  rigging as "--rigging WEIGHT",
+  pick as "--pick LENGTH",
+  set as "--set LENGTH"
 }
 
 const exit_accepted: u8 = 0
@@ -107,6 +123,10 @@ fn main() -> u8 {
     return cli.report(e)
   }
 
+  if repeats_envelope() {
+    return io.report(exit_bad_input, "liftcheck: --envelope was given twice (see --help)")
+  }
+
   text = io.read_text(options.chart.path()) catch e {
     return io.report(exit_bad_input, "liftcheck: {e}")
   }
@@ -115,18 +135,54 @@ fn main() -> u8 {
     return io.report(exit_bad_input, "liftcheck: {options.chart}: {system.unquoted_line("{e}")}")
   }
 
+  (answer, will_do) = if options.envelope {
+    survey_booms(chart, options)
+  } else {
+    check_lift(chart, options)
+  }
+
+  io.write_stdout(answer) catch e {
+    return io.report(exit_output_lost, "liftcheck: the verdict couldn't be written: {e}")
+  }
+
+  if will_do { exit_accepted } else { exit_refused }
+}
+
+// The option reader only rejects the repeat of an option that has a value. After --, it's a file.
+fn repeats_envelope() -> Bool {
+  args = Env.args()
+  options_end = args.find_where(arg => arg == "--") else args.size
+  args[..options_end].count(arg => arg == "--envelope") > 1
+}
+
+// Returns the report, and whether the lift is accepted.
+fn check_lift(chart: Chart, options: Options) -> (Text, Bool) {
   planned = Lift {
-    boom: options.boom,
-    radius: options.radius,
+    boom: options.boom else panic("a single check has a boom length"),
+    radius: options.radius else panic("a single check has a radius"),
     load: options.load.weight,
     hook: options.hook.weight,
     rigging: options.rigging.weight,
   }
 
   verdict = lift.assess(chart, planned)
-  io.write_stdout(report.describe(chart, planned, verdict)) catch e {
-    return io.report(exit_output_lost, "liftcheck: the verdict couldn't be written: {e}")
+  (report.describe(chart, planned, verdict), verdict.is_accepted())
+}
+
+// Returns the report, and whether some boom will do.
+fn survey_booms(chart: Chart, options: Options) -> (Text, Bool) {
+  plan = Plan {
+    load: options.load.weight,
+    hook: options.hook.weight,
+    rigging: options.rigging.weight,
+    boom: options.boom,
+    move: if options.pick is some(pick) and options.set is some(set) {
+      Move { pick, set }
+    } else {
+      none
+    },
   }
 
-  if verdict.is_accepted() { exit_accepted } else { exit_refused }
+  found = envelope.survey(chart, plan)
+  (report.describe_envelope(chart, plan, found), found.usable_count() > 0)
 }

@@ -39,6 +39,31 @@ expect_text out 'ACCEPTED: the margin is 0 kg'
 expect_exit 1 lift chart 8900.501kg
 expect_text out 'REFUSED: overloaded by 0.001 kg'
 
+envelope() {
+  expect_exit "$1" timeout 20 "$PROGRAM" "$2" --envelope --pick 1m --set "$3" \
+    --load 9t --hook 990kg --rigging 10kg
+}
+
+envelope 0 chart 950m
+expect_text out 'ENVELOPE: 500 of 1000 boom lengths will do'
+expect_text out 'boom 500 m: 1 m to 950 m (overload); yes, least margin 0 kg at 950 m'
+expect_text out 'boom 501 m: 1 m to 949.9 m (overload); no'
+
+# The most work for an envelope: every other row is too weak, so each boom has 500 stretches.
+awk 'BEGIN {
+  print "length unit: m\nweight unit: kg\ninterpolation: permitted"
+  printf "radius/boom"
+  for (boom = 1; boom <= 1000; boom++) printf " %d", boom
+  for (row = 1; row <= 1000; row++) {
+    printf "\n%d", 99 * row
+    for (boom = 1; boom <= 1000; boom++) printf " %d", row % 2 ? 20000 : 5000
+  }
+}' > zigzag
+
+envelope 1 zigzag 99m
+expect_text out 'boom 1000 m: 99 m to 165 m (overload), 231 m to 363 m (overload), '
+expect_text out ', 98835 m to 98967 m (overload); no'
+
 expect_exit 2 lift missing 1t
 expect_text err 'no such file or folder'
 
