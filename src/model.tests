@@ -1,5 +1,6 @@
 // Compares the whole command, from a chart's text to the report, with a plain model of the spec.
 // The model calls none of the library, and has its own definitions of the units.
+import arrays
 import server/scenarios { run_command }
 import ./main
 
@@ -238,5 +239,144 @@ test "the command agrees with a plain model" (
     ran = run_command("{place} {weight_arguments(weights, clarify: true)}")
     expect unpadded(ran.stdout) == expected
     expect ran.exit_code == if is_accepted { 0 } else { 1 }
+  })
+}
+
+// The envelope's model tries every radius that can be written, so its rows are close together.
+type SmallGap = Int where 1 <= it <= 12
+
+// The margin at a radius, or the word for why the lift is refused there.
+type Outcome = margin(Int) | refused(Text)
+
+fn Distance.nanometers(self) -> Int { @amount * @ruler.nanometers / 1000 }
+
+fn Table.outcome(self, boom: Distance, radius: Distance, weight: Int) -> Outcome {
+  match @capacity(boom, radius) {
+    :outside => :refused("edge")
+    :blank => :refused("blank")
+    :thousandths(amount) => if amount < weight {
+      :refused("overload")
+    } else {
+      :margin(amount - weight)
+    }
+  }
+}
+
+fn Table.stretches(self, boom: Distance, weight: Int) -> List<Text> {
+  var found = List<Text>(), near: Int? = none
+  for amount in 0..=marks(@radius_gaps)[2] + 1 {
+    match @outcome(boom, Distance { amount, ruler: @ruler }, weight) {
+      :margin(_) => near = near else amount
+      :refused(word) => if near.take() is some(start) {
+        found.push("{@length(start)} to {@length(amount - 1)} ({word})")
+      }
+    }
+  }
+
+  found
+}
+
+// Returns none unless the lift is accepted at each radius on the way, in both units.
+fn Table.least_margin(self, boom: Distance, ends: [Distance; 2], weight: Int) -> Text? {
+  [near, far] = ends.sorted_by(end => end.nanometers()) else panic("there are two ends")
+  var margins = List<Int>()
+  for ruler in Ruler.all {
+    for amount in 0..=far.nanometers() * 1000 / ruler.nanometers {
+      radius = Distance { amount, ruler }
+      if radius.nanometers() < near.nanometers() { continue }
+      :margin(margin) = @outcome(boom, radius, weight) else return none
+      margins.push(margin)
+    }
+  }
+
+  least = margins.min() else panic("the ends are on the way")
+  rows = marks(@radius_gaps)
+    .map(amount => Distance { amount, ruler: @ruler })
+    .filter(row => near.nanometers() < row.nanometers() < far.nanometers())
+  place = ([near] + rows + [far]).last_where(at => @outcome(boom, at, weight) == :margin(least))
+    else panic("the least margin is at an end or a row")
+  "least margin {short(least)} {@scale.name} at {place.shown()}"
+}
+
+fn Mass.shown(self) -> Text { "{short(@amount)} {@scale.name}" }
+
+test "the envelope agrees with trying every radius" (
+  drawn: Table,
+  radius_gaps: [SmallGap; 3],
+  has_ties: Bool,
+  one_boom: Place?,
+  move: [Place; 2]?,
+  tightest: [Place; 2],
+  gear: [Gear; 2],
+  scales: [Scale; 3],
+  excess: Nudge,
+) with scenarios {
+  var chart = Table { ..drawn, radius_gaps: arrays.map(radius_gaps, gap => Gap(gap)) }
+  if has_ties {
+    for edit row in chart.capacities {
+      for edit listed in row { listed = 10_000_000 + listed % 3 }
+    }
+  }
+
+  booms: List<Distance> = if one_boom is some(place) {
+    [chart.distance(chart.boom_gaps, place)]
+  } else {
+    marks(chart.boom_gaps).map(amount => Distance { amount, ruler: chart.ruler })
+  }
+
+  ends = move.map(places => arrays.map(places, place => chart.distance(chart.radius_gaps, place)))
+
+  // The load is chosen to be right at the limit somewhere on the chart.
+  hook = Mass { amount: gear[0], scale: scales[0] }
+  rigging = Mass { amount: gear[1], scale: scales[1] }
+  capacity = chart.capacity(
+    chart.distance(chart.boom_gaps, one_boom else tightest[0]),
+    chart.distance(chart.radius_gaps, tightest[1]),
+  )
+
+  gross = if capacity is :thousandths(amount) { amount } else { 0 }
+  net = gross - chart.deduction(hook) - chart.deduction(rigging)
+  limit = Int(i128(net) * chart.scale.micrograms / scales[2].micrograms)
+  load = Mass { amount: max(limit + excess, 0), scale: scales[2] }
+  weight = chart.deduction(load) + chart.deduction(hook) + chart.deduction(rigging)
+
+  var lines = "", usable = 0
+  for boom in booms {
+    stretches = chart.stretches(boom, weight)
+    lines += "boom {boom.shown()}: "
+      + if chart.neighbors(chart.boom_gaps, boom).is_empty() {
+        "outside the chart"
+      } else if stretches.is_empty() {
+        "none"
+      } else {
+        stretches.join(", ")
+      }
+
+    if ends is some(radii) {
+      least = chart.least_margin(boom, radii, weight)
+      lines += if least is some(text) { "; yes, {text}" } else { "; no" }
+      if least is not none { usable += 1 }
+    } else if not stretches.is_empty() {
+      usable += 1
+    }
+
+    lines += "\n"
+  }
+
+  weights = [("--load", load), ("--hook", hook), ("--rigging", rigging)]
+  var arguments = "chart --envelope {weight_arguments(weights, clarify: true)}"
+  var stdout = "ENVELOPE: {usable} of {booms.size} boom lengths will do\n\n"
+  stdout += "Weight: {short(weight)} {chart.scale.name} "
+  stdout += "(load {load.shown()}, hook {hook.shown()}, rigging {rigging.shown()})\n"
+  if one_boom is not none { arguments += " --boom {booms[0].argument()}" }
+  if ends is some([pick, set]) {
+    arguments += " --pick {pick.argument()} --set {set.argument()}"
+    stdout += "Move: {pick.shown()} to {set.shown()}\n"
+  }
+
+  scenarios.run(main.main, autostart: false, files: [("chart", chart.file().bytes)], () => {
+    ran = run_command(arguments)
+    expect ran.stdout == "{stdout}\n{lines}"
+    expect ran.exit_code == if usable > 0 { 0 } else { 1 }
   })
 }
