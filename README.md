@@ -133,21 +133,34 @@ Every chart, however it's built, has increasing axes, complete rows and no capac
 - Rounding never increases the margin. Rounding the three weights costs less than 0.003 of the chart's unit, and rounding an interpolation less than 0.001. Lengths are compared exactly. The claims define each unit's size separately from the code.
 - It never overflows or crashes.
 
+**An envelope** (`envelope.survey`) is proved for every chart and plan, against the single check itself:
+
+- It covers each of the chart's boom lengths in order, or only the one that's given, and says truly whether each is on the chart.
+- The single check accepts the lift at every radius within a stretch, in either unit.
+- If the chart's radii are all in one unit, as in any chart that's read from text, every accepted radius in that unit is in a stretch.
+- The stretches are in order, with a refused row between each and the next.
+- With no move, a boom will do exactly when the lift is accepted at some radius. With one, it will do exactly when the lift is accepted at every radius from the pick to the set, in either unit.
+- It then has a least margin, and not otherwise. That's the single check's margin at the place that's named, and no radius on the way has less. The place is the pick, the set or a row between them, and the furthest out of those on a tie.
+- The weight is never understated, and rounding adds less than 0.003 of the chart's unit.
+
 **The command** is proved to do this:
 
-- It assesses at most one lift, with the five values in its options, on the chart that's written in the file that it was given.
+- Without `--envelope`, it assesses at most one lift, with the five values in its options, on the chart that's written in the file that it was given. With it, it works out at most one envelope, for the weights, the boom length and the move in its options, on that chart.
 - A length or a weight that it reads has the number and the unit that were written.
-- It never gives a verdict on a weight that's unclear.
-- It exits with 0 only if that lift was accepted or its one argument asked for help, and with 1 only if the lift was refused. For a lift, it has then printed just the report on that verdict, which begins with ACCEPTED or REFUSED to match.
-- It exits with 2 exactly when the arguments, the file or the chart couldn't be read, or help was asked for among other arguments, and with 3 exactly when writing the report failed.
+- It never gives a verdict or an envelope for a weight that's unclear.
+- Without `--envelope`, it exits with 0 only if that lift was accepted or its one argument asked for help, and with 1 only if the lift was refused. For a lift, it has then printed just the report on that verdict, which begins with ACCEPTED or REFUSED to match.
+- With `--envelope`, it exits with 0 only if some boom will do, and with 1 only if none will. It has then printed just the report on that envelope.
+- It exits with 2 exactly when the arguments, the file or the chart couldn't be read, it found `--envelope` twice, or help was asked for among other arguments, and with 3 exactly when writing the report failed.
 
 **The proofs stop** at Stet's standard library, which they trust to split the command line, read the file and turn digits into a decimal. The limits on a number's size are checked as it's read. Nothing can check that a chart was copied correctly from the maker's.
 
 **These are only tested:**
 
-- The report after its first word, including the figures as they're printed and the order of the entries.
-- Which flag sets which option, that valid options are accepted, and that a missing or repeated one isn't.
+- A lift's report after its first word, including the figures as they're printed and the order of the entries.
+- All the text of an envelope's report, including its `yes` and `no`.
+- The reason that's given for the end of a stretch. On a chart that mixes units, the unit of each end, and that no more is left out than rounding calls for.
+- Which flag sets which option, that valid options are accepted, and that missing, repeated or clashing ones aren't.
 - Which mistake an error describes, and its wording.
-- That `parse`, `assess` and `describe` in liftcheck.stet just call the proved functions of those names. A script tries them from another project.
+- That the functions in liftcheck.stet just call those of the same names in src/. A script tries them from another project.
 
-One test compares the command's exit code and its whole report, apart from spacing and the chart's name, with a separate plain model, on generated charts with decimals and loads right at the limit. Another writes out generated charts and reads them back. A script runs the built command on a chart of 1,000 by 1,000 entries.
+One test compares the command's exit code and its whole report, apart from spacing and the chart's name, with a separate plain model, on generated charts with decimals and loads right at the limit. A second does the same for the envelope, with a model that tries every radius. Another writes out generated charts and reads them back. A script runs the built command on charts of 1,000 by 1,000 entries, where an envelope takes about a second at most.

@@ -3,7 +3,7 @@ import ./chart { Chart }
 import ./move { LeastMargin, Move }
 import ./stretch { Stretch }
 import ./sweep { Sweep }
-import ./units { Figure, Length, Weight, WeightUnit }
+import ./units { Figure, Length, Weight, WeightUnit, mass }
 
 // As in a Lift, the hook and the rigging have no defaults.
 pub data Plan {
@@ -29,16 +29,55 @@ pub data Reach {
   will_do: Bool,        // whether it can make the move or, if there's none, has a stretch
 }
 
+// Whether a reach says just what the single check would, for the plan's weights on its boom length.
+spec fn is_true(reach: Reach, chart: Chart, plan: Plan) -> Bool {
+  opaque
+  sweep = Sweep { boom: reach.boom, load: plan.load, hook: plan.hook, rigging: plan.rigging }
+  stretch.are_all(reach.stretches, chart, sweep)
+    and reach.is_on_chart == not chart.booms.is_outside(reach.boom)
+    and match plan.move {
+      none => reach.least is none
+        and reach.will_do == any radius: Length { sweep.accepts(chart, radius, 0) }
+      some(move) => reach.will_do == move.is_clear(chart, sweep)
+        and reach.will_do == (reach.least is not none)
+        and if reach.least is some(least) {
+          move.has_least(chart, sweep, least) and move.names_furthest(chart, sweep, least)
+        }
+    }
+}
+
 pub fn survey(chart: Chart, plan: Plan) -> Envelope {
+  claim every reach in result.reaches { is_true(reach, chart, plan) }
+  claim match plan.boom {
+    some(only) => result.reaches.size == 1 and result.reaches[0].boom == only
+    none => result.reaches.map(reach => reach.boom) == chart.booms.marks
+  }
+
+  // The weight is never understated, and rounding adds less than 0.003 to it.
+  claim result.unit == chart.weight_unit
+  claim 0 <= mass(result.weight, result.unit) - hanging_mass(plan) < mass(0.003, result.unit)
+
   unit = chart.weight_unit
   weight = plan.load.rounded_up(unit) + plan.hook.rounded_up(unit) + plan.rigging.rounded_up(unit)
   booms: List<Length> = if plan.boom is some(only) { [only] } else { chart.booms.marks }
   Envelope { unit, weight, reaches: booms.map(boom => reach_of(chart, plan, boom)) }
 }
 
-pub fn Envelope.usable_count(self) -> Size { @reaches.count(reach => reach.will_do) }
+spec fn hanging_mass(plan: Plan) -> Int {
+  mass(plan.load.amount, plan.load.unit)
+    + mass(plan.hook.amount, plan.hook.unit)
+    + mass(plan.rigging.amount, plan.rigging.unit)
+}
+
+pub fn Envelope.usable_count(self) -> Size {
+  claim (result > 0) == any reach in @reaches { reach.will_do }
+
+  @reaches.count(reach => reach.will_do)
+}
 
 fn reach_of(chart: Chart, plan: Plan, boom: Length) -> Reach {
+  claim result.boom == boom and is_true(result, chart, plan)
+
   sweep = Sweep { boom, load: plan.load, hook: plan.hook, rigging: plan.rigging }
   stretches = stretch.find_all(chart, sweep)
   least = plan.move?.least_margin(chart, sweep)

@@ -59,6 +59,28 @@ spec fn asks_for(options: Options, planned: Lift) -> Bool {
     and planned.rigging == options.rigging.weight
 }
 
+spec fn asks_for_envelope(options: Options, plan: Plan) -> Bool {
+  options.envelope
+    and plan.load == options.load.weight
+    and plan.hook == options.hook.weight
+    and plan.rigging == options.rigging.weight
+    and plan.boom == options.boom
+    and plan.move?.pick == options.pick
+    and plan.move?.set == options.set
+}
+
+spec fn is_envelope() -> Bool {
+  any cli.read<Options>(_, _, _, _, _) returned options { options.envelope }
+}
+
+spec fn is_in_file(chart: Chart, options: Options) -> Bool {
+  any io.read_text(path, _) returned text {
+    path == options.chart.path()
+      and chart_format.is_well_formed(text.lines())
+      and chart_format.describes(chart_format.content(text.lines()), chart)
+  }
+}
+
 spec fn has_clear_weights(options: Options) -> Bool {
   every given in [options.load, options.hook, options.rigging] {
     not written.is_unclear(given.text)
@@ -72,45 +94,67 @@ spec fn asks_only_for_help() -> Bool {
 }
 
 fn main() -> u8 {
-  // The only lift that's assessed is the one in the options, on the chart in their file.
-  claim lift.assess.calls.size <= 1
+  // Without --envelope, the only lift that's assessed is the one in the options, on the chart in
+  // their file. With it, the same goes for the only plan that's surveyed.
+  claim is_envelope() or lift.assess.calls.size <= 1
+  claim envelope.survey.calls.size <= 1
   claim before chart_text.parse(text) {
     any io.read_text(_, _) returned contents { text == contents }
   }
 
   claim before lift.assess(chart, planned) {
-    any cli.read<Options>(_, _, _, _, _) returned options {
-      asks_for(options, planned) and any io.read_text(path, _) returned text {
-        path == options.chart.path()
-          and chart_format.is_well_formed(text.lines())
-          and chart_format.describes(chart_format.content(text.lines()), chart)
-      }
+    is_envelope() or any cli.read<Options>(_, _, _, _, _) returned options {
+      asks_for(options, planned) and is_in_file(chart, options)
     }
   }
 
-  // There's no verdict on a weight whose point could mark thousands.
-  claim before lift.assess(_, planned) {
+  claim before envelope.survey(chart, plan) {
     any cli.read<Options>(_, _, _, _, _) returned options {
+      asks_for_envelope(options, plan) and is_in_file(chart, options)
+    }
+  }
+
+  // There's no verdict or envelope for a weight whose point could mark thousands.
+  claim before lift.assess(_, planned) {
+    is_envelope() or any cli.read<Options>(_, _, _, _, _) returned options {
       asks_for(options, planned) and has_clear_weights(options)
+    }
+  }
+
+  claim before envelope.survey(_, plan) {
+    any cli.read<Options>(_, _, _, _, _) returned options {
+      asks_for_envelope(options, plan) and has_clear_weights(options)
     }
   }
 
   // The exit code tells what happened, and nothing quits before it's returned.
   claim Exit.quit never called
   claim result <= 3
-  claim if result == 0 { lift.assess returned :accepted(_) or asks_only_for_help() }
-  claim if result == 1 { lift.assess returned :overloaded(_) | :unrated(_) }
+  claim if result == 0 and not is_envelope() {
+    lift.assess returned :accepted(_) or asks_only_for_help()
+  }
+
+  claim if result == 1 and not is_envelope() { lift.assess returned :overloaded(_) | :unrated(_) }
+  claim result > 1 or not is_envelope() or any envelope.survey(_, _) returned found {
+    (result == 0) == any reach in found.reaches { reach.will_do }
+  }
+
   claim (result == 2)
     == ((cli.read failed _ and not asks_only_for_help())
+      or repeats_envelope returned true
       or io.read_text failed _
       or chart_text.parse failed _)
   claim (result == 3) == (io.write_stdout failed _)
 
-  // What's printed is the report on that verdict.
-  claim if result <= 1 and not asks_only_for_help() {
+  // What's printed is the report on that verdict or envelope.
+  claim if result <= 1 and not asks_only_for_help() and not is_envelope() {
     any lift.assess(chart, planned) returned verdict {
       io.printed() is some(out) and out == report.describe(chart, planned, verdict)
     }
+  }
+
+  claim result > 1 or not is_envelope() or any envelope.survey(chart, plan) returned found {
+    io.printed() is some(out) and out == report.describe_envelope(chart, plan, found)
   }
 
   // With a repeated option, only the last would count, and a weight would be silently dropped.
@@ -171,6 +215,15 @@ fn check_lift(chart: Chart, options: Options) -> (Text, Bool) {
 
 // Returns the report, and whether some boom will do.
 fn survey_booms(chart: Chart, options: Options) -> (Text, Bool) {
+  claim envelope.survey.calls.size == 1
+  claim any envelope.survey(_, _) returned found {
+    result.1 == any reach in found.reaches { reach.will_do }
+  }
+
+  claim any envelope.survey(surveyed, plan) returned found {
+    result.0 == report.describe_envelope(surveyed, plan, found)
+  }
+
   plan = Plan {
     load: options.load.weight,
     hook: options.hook.weight,
