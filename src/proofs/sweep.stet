@@ -72,13 +72,10 @@ proof fn needs_neighbor_at(chart: Chart, sweep: Sweep, radius: Length) {
     }
   }
 
-  by_brackets(chart, sweep, radius, 0)
   if chart.radii.bracket(radius) is some(rows) {
     between_rows(chart, sweep, rows.low, rows.high, radius, 0)
     between_rows(chart, sweep, rows.low, rows.high, chart.radii.marks[rows.low], 0)
     between_rows(chart, sweep, rows.low, rows.high, chart.radii.marks[rows.high], 0)
-    gap_needs_an_end(gap_of(chart, sweep, rows.low, rows.high, 0), radius.exact())
-    prove chart.radii.is_neighbor(rows.low, radius) and chart.radii.is_neighbor(rows.high, radius)
   }
 }
 
@@ -101,11 +98,6 @@ proof fn gap_never_dips(gap: Gap, first: Int, at: Int, last: Int) {
   require gap.start <= first <= at <= last <= gap.end
   require gap.holds(first) and gap.holds(last)
   claim gap.holds(at)
-}
-
-proof fn gap_needs_an_end(gap: Gap, at: Int) {
-  require gap.start <= at <= gap.end
-  claim if gap.holds(at) { gap.holds(gap.start) or gap.holds(gap.end) }
 }
 
 spec fn gap_of(chart: Chart, sweep: Sweep, low: Int, high: Int, least: Int) -> Gap {
@@ -182,10 +174,8 @@ proof fn by_brackets(chart: Chart, sweep: Sweep, radius: Length, least: Int) {
         around.far_long.units - needed,
         columns.position,
       )
-      prove gap.near == near and gap.far == far
       rounding_is_harmless(around, columns.position, rows.position, needed)
       gap_is_blended(gap, near, far, rows.position)
-      prove gap.holds(radius.exact()) == (blended(near, far, rows.position) >= 0)
     }
   }
 }
