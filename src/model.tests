@@ -1,6 +1,5 @@
 // Compares the whole command, from a chart's text to the report, with a plain model of the spec.
 // The model calls none of the library, and has its own definitions of the units.
-import arrays
 import server/scenarios { run_command }
 import ./main
 
@@ -277,7 +276,7 @@ fn Table.stretches(self, boom: Distance, weight: Int) -> List<Text> {
 }
 
 // Returns none unless the lift is accepted at each radius on the way, in both units.
-fn Table.least_margin(self, boom: Distance, ends: [Distance; 2], weight: Int) -> Text? {
+fn Table.least_margin(self, boom: Distance, ends: [Distance], weight: Int) -> Text? {
   [near, far] = ends.sorted_by(end => end.nanometers()) else panic("there are two ends")
   var margins = List<Int>()
   for ruler in Ruler.all {
@@ -311,7 +310,7 @@ test "the envelope agrees with trying every radius" (
   scales: [Scale; 3],
   excess: Nudge,
 ) with scenarios {
-  var chart = Table { ..drawn, radius_gaps: arrays.map(radius_gaps, gap => Gap(gap)) }
+  var chart = Table { ..drawn, radius_gaps: [radius_gaps[0], radius_gaps[1], radius_gaps[2]] }
   if has_ties {
     for edit row in chart.capacities {
       for edit listed in row { listed = 10_000_000 + listed % 3 }
@@ -324,7 +323,7 @@ test "the envelope agrees with trying every radius" (
     marks(chart.boom_gaps).map(amount => Distance { amount, ruler: chart.ruler })
   }
 
-  ends = move.map(places => arrays.map(places, place => chart.distance(chart.radius_gaps, place)))
+  ends = move.map(places => places.map(place => chart.distance(chart.radius_gaps, place)))
 
   // The load is chosen to be right at the limit somewhere on the chart.
   hook = Mass { amount: gear[0], scale: scales[0] }
