@@ -1,15 +1,15 @@
 # Notes
 
 ## Open questions about the spec
-- **Which row is a stretch's "nearest", on a chart that mixes units?** It's taken to be the stretch's row that's nearest to the end in question, so an end that's on a row is just that row, and a stretch's two ends can differ in unit. The other reading is the row nearest the crane, for both ends.
+None.
 
 ## Rules that must always hold
-1. A lift is never accepted unless the load, the hook and the rigging together fit within the capacity.
-2. Rounding never helps a lift, whatever units it and the chart are in.
+1. A lift is never accepted unless the load, the hook and the rigging together fit within the capacity and, if there's a site limit, within that share of it.
+2. Rounding never helps a lift, whatever units it and the chart are in, and whatever its site limit.
 3. A lift outside the chart is always refused.
 4. A lift that depends on a blank entry or an entry of zero is always refused.
 5. Unless the chart expressly permits interpolation, a lift between entries gets the lowest capacity among its neighbors.
-6. The verdict gives the true margin and the entries that were really used, and a lift isn't refused as too heavy if it fits after rounding.
+6. The verdict gives the true margin and the entries that were really used, and a lift isn't refused as too heavy if it fits after rounding. With a site limit, both go by that share of the capacity.
 7. A chart with a mistake in its layout is rejected, and never guessed at.
 8. The command never exits with 0 when it's given a lift, unless it accepted that lift. For an envelope, it never exits with 0 unless some boom will do.
 9. Every line below a chart's heading that isn't empty is one of its rows, or the chart is rejected.
@@ -17,11 +17,16 @@
 11. The single check accepts the lift at every radius within a stretch, in any unit.
 12. Every accepted radius that's a whole number of thousandths of the chart's unit is in a stretch.
 13. A move gets `yes` exactly when the lift is accepted all the way, and its least margin is the true one.
+14. Without a site limit, a lift or an envelope is judged against the whole capacity, and its report mentions no limit.
+15. Given the same site limit, the envelope and the single check agree on every radius and margin.
 
 ## Other rules
 - A chart that's silent on interpolation forbids it.
 - Permission to interpolate covers both the boom length and the radius. If a maker permits only one, mark the chart as forbidding it.
-- A load that fits exactly is accepted, with a margin of 0. No safety factor is applied.
+- A load that fits exactly is accepted, with a margin of 0. No safety factor is applied, other than a site limit that's given.
+- A site limit is from 1% to 100%, since more would break rule 1. It's written as digits and then `%`, so `85.0%`, `+85%` and `85 %` are mistakes.
+- A limit of 100% is reported like any other. So is a lift that's over both its limit and the chart's capacity.
+- A limit's share is taken of the chart capacity as it's printed, after an interpolation is rounded down, and is then rounded down too. A share that comes to 0 isn't a blank.
 - A lift that's exactly on an entry, a row or a column doesn't depend on the blanks or zeros beside it.
 - An entry of zero is reported as `blank`, and refuses even a lift with no load. An entry of 0.001 is a capacity, and a boom length or a radius can be 0.
 - Interpolation never reaches across a blank, or past the chart's edge.
@@ -33,5 +38,6 @@
 - The library's `Weight.read` reads `25.000kg` as 25 kg. Only the command refuses an unclear weight.
 - Margins along a move tie if the single check gives the same figure for them, after its rounding.
 - If a move's least margin is at the pick or the set, it's shown as it was given, even if that's also a row. If the pick and the set are the same radius in two units, the set is shown.
+- On a chart that mixes units, each end of a stretch takes the unit of the stretch's row that's nearest to that end, so its two ends can differ in unit.
 - On a chart that mixes units, the next row can be less than 0.001 past a stretch's far end. If the lift is accepted again at 0.001 past it, the word in brackets says why that row is refused.
 - An end is a length like any other, so it's under 100,000. One that takes its unit from a row in feet stops at 99,999.999 ft, even if the next row is in meters and the lift is accepted further out.
