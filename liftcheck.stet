@@ -9,6 +9,7 @@ import ./src/lift
 import ./src/move
 import ./src/rating
 import ./src/report
+import ./src/site_limit
 import ./src/stretch
 import ./src/units
 
@@ -27,6 +28,9 @@ pub type Interpolation = chart.Interpolation
 pub type LayoutError = chart.LayoutError
 pub type ParseError = chart_text.ParseError
 pub type Problem = chart_text.Problem
+
+pub type SiteLimit = site_limit.SiteLimit
+pub type Percent = site_limit.Percent
 
 pub type Lift = lift.Lift
 pub type Verdict = lift.Verdict
@@ -48,7 +52,8 @@ pub type LeastMargin = move.LeastMargin
 // Reads a chart in the format that README.md describes.
 pub fn parse(text: Str) -> Chart fails ParseError { chart_text.parse(text) }
 
-// Finds the chart's capacity, deducts the hook and the rigging, and says whether the load fits.
+// Finds the chart's capacity, takes any site limit's share of it, deducts the hook and the rigging,
+// and says whether the load fits.
 pub fn assess(load_chart: Chart, planned: Lift) -> Verdict { lift.assess(load_chart, planned) }
 
 // Writes the command's report. The verdict has to be the one for this chart and this lift.

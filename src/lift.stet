@@ -1,10 +1,18 @@
 // Checks a lift against a load chart. `assess` is the library's main call.
 import ./chart { Chart }
 import ./rating { Rating, Unrated }
-import ./units { Figure, Length, Weight, WeightUnit, mass }
+import ./site_limit { SiteLimit }
+import ./units { Figure, Length, Weight, WeightAmount, WeightUnit, mass }
 
 // The hook and the rigging have no defaults, so that a caller can't forget them.
-pub data Lift { boom: Length, radius: Length, load: Weight, hook: Weight, rigging: Weight }
+pub data Lift {
+  boom: Length,
+  radius: Length,
+  load: Weight,
+  hook: Weight,
+  rigging: Weight,
+  site_limit: SiteLimit? = none,  // without one, the whole capacity may be used
+}
 
 pub type Verdict =
   | accepted(Assessment)
@@ -16,9 +24,11 @@ pub type Verdict =
 pub data Assessment {
   unit: WeightUnit,
   rating: Rating,
+  // what the site limit allows of the rating's capacity, if there's one
+  share: WeightAmount? = none,
   hook: Figure,
   rigging: Figure,
-  net_capacity: Figure,  // the rating's capacity, less the hook and the rigging
+  net_capacity: Figure,  // that share or else the whole capacity, less the hook and the rigging
   load: Figure,
   margin: Margin,  // the net capacity, less the load
 }
@@ -67,13 +77,14 @@ pub fn assess(chart: Chart, lift: Lift) -> Verdict {
   rated = rating.rate(chart, lift.boom, lift.radius) catch reason { return :unrated(reason) }
 
   unit = chart.weight_unit
+  share = lift.site_limit?.share_of(rated.capacity)
   hook = lift.hook.rounded_up(unit)
   rigging = lift.rigging.rounded_up(unit)
   load = lift.load.rounded_up(unit)
-  net_capacity = rated.capacity - hook - rigging
+  net_capacity = (share else rated.capacity) - hook - rigging
   margin = net_capacity - load
 
-  assessment = Assessment { unit, rating: rated, hook, rigging, net_capacity, load, margin }
+  assessment = Assessment { unit, rating: rated, share, hook, rigging, net_capacity, load, margin }
   if margin >= 0 { :accepted(assessment) } else { :overloaded(assessment) }
 }
 

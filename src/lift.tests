@@ -1,4 +1,4 @@
-import ./helpers { meters, sample_chart, weight }
+import ./helpers { meters, one_column, sample_chart, weight }
 
 // At this boom length and radius, the sample chart's lowest neighbor is 28 t, and it interpolates
 // to 35 t.
@@ -12,13 +12,15 @@ fn lift_of(load: Str, hook: Str = "0t", rigging: Str = "0t") -> Lift {
   }
 }
 
-fn outcome(load: Str, hook: Str, rigging: Str) -> Text {
-  match assess(sample_chart(:forbidden), lift_of(load, hook, rigging)) {
+fn summary(planned: Lift) -> Text {
+  match assess(sample_chart(:forbidden), planned) {
     :accepted(found) => "accepted {found.margin}"
     :overloaded(found) => "overloaded {found.margin}"
     :unrated(_) => "unrated"
   }
 }
+
+fn outcome(load: Str, hook: Str, rigging: Str) -> Text { summary(lift_of(load, hook, rigging)) }
 
 test outcome {
   "20t", "500kg", "250kg"         => "accepted 7.250"
@@ -56,4 +58,38 @@ test "the heaviest weights are refused without overflow" {
   chart.add_row(meters(4), [0.001])
   most = "999999999.999t"
   expect assess(chart, lift_of(most, most, most)) is :overloaded(_)
+}
+
+fn limited(percent: site_limit.Percent, planned: Lift) -> Lift {
+  Lift { ..planned, site_limit: SiteLimit { percent } }
+}
+
+fn limited_outcome(percent: site_limit.Percent, load: Str, hook: Str, rigging: Str) -> Text {
+  summary(limited(percent, lift_of(load, hook, rigging)))
+}
+
+test limited_outcome {
+  // 75% of 28 t is 21 t, and the hook and the rigging come off that in full.
+  75, "20t", "500kg", "250kg"         => "accepted 0.250"
+  75, "20.25t", "500kg", "250kg"      => "accepted 0.000"
+  75, "20250.001kg", "500kg", "250kg" => "overloaded -0.001"
+  1, "0t", "500kg", "250kg"           => "overloaded -0.470"
+  100, "27.25t", "500kg", "250kg"     => "accepted 0.000"
+  100, "27.251t", "500kg", "250kg"    => "overloaded -0.001"
+}
+
+// The true capacity is 10.0019 t. 99% of that is 9.90188 t, and 99% of 10.001 t is 9.90099 t.
+test "a share is taken of the capacity after that's rounded, and is rounded down too" {
+  chart = one_column(:permitted, [(meters(3), 10.001), (meters(4), 10.002)])
+  planned = limited(99, Lift { ..lift_of("9.901t"), boom: meters(10), radius: meters(3.9) })
+  expect assess(chart, planned) is :overloaded(found)
+    and found.rating.capacity == 10.001
+    and found.share == 9.9
+}
+
+test "a share that comes to 0 isn't a blank" {
+  chart = one_column(:forbidden, [(meters(4), 0.001)])
+  expect assess(chart, limited(99, Lift { ..lift_of("1kg"), boom: meters(10) }))
+      is :overloaded(found)
+    and found.share == 0
 }

@@ -35,7 +35,10 @@ fn name_line(chart: Chart) -> Text {
 fn headline(chart: Chart, lift: Lift, verdict: Verdict) -> Text {
   match verdict {
     :accepted(found) => "ACCEPTED: the margin is {with_unit(found.margin, found.unit.name)}"
-    :overloaded(found) => "REFUSED: overloaded by {with_unit(-found.margin, found.unit.name)}"
+    :overloaded(found) => {
+      fault = if lift.site_limit is some(limit) { "over the {limit} limit" } else { "overloaded" }
+      "REFUSED: {fault} by {with_unit(-found.margin, found.unit.name)}"
+    }
     :unrated(:boom_outside) => "REFUSED: the boom length {outside(lift.boom, chart.booms)}"
     :unrated(:radius_outside) => "REFUSED: the radius {outside(lift.radius, chart.radii)}"
     :unrated(:blank(_)) => "REFUSED: the lift depends on a blank entry"
@@ -68,8 +71,12 @@ fn entry_table(entries: [Entry], unit: WeightUnit) -> Text {
 
 fn arithmetic(lift: Lift, found: Assessment) -> Text {
   unit = found.unit
-  rows = [
-    figure_row("Chart capacity", found.rating.capacity, unit),
+  var rows: List<List<Text>> = [figure_row("Chart capacity", found.rating.capacity, unit)]
+  if lift.site_limit is some(limit) and found.share is some(share) {
+    rows.push(figure_row("Limit {limit}", share, unit))
+  }
+
+  rows += [
     deduction_row("less hook", found.hook, unit, lift.hook),
     deduction_row("less rigging", found.rigging, unit, lift.rigging),
     figure_row("Net capacity", found.net_capacity, unit),

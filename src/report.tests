@@ -1,13 +1,15 @@
 import ./helpers { feet, meters, sample_chart, weight }
 import ./move { Move }
+import ./site_limit { SiteLimit }
 
-fn report_at(chart: Chart, boom: Length, radius: Length) -> Text {
+fn report_at(chart: Chart, boom: Length, radius: Length, limit: SiteLimit? = none) -> Text {
   planned = Lift {
     boom,
     radius,
     load: weight("30t"),
     hook: weight("0.5t"),
     rigging: weight("100lb"),
+    site_limit: limit,
   }
 
   describe(chart, planned, lift.assess(chart, planned))
@@ -39,6 +41,32 @@ test "an overloaded lift says by how much" {
   text = report_at(sample_chart(:forbidden), meters(20), meters(3))
   expect text.starts_with("REFUSED: overloaded by 0.546 t\n")
   expect text.contains("\nEntry used:\n") and text.ends_with("\nMargin          -0.546 t\n")
+}
+
+test "a site limit adds its line to the arithmetic, and is named in a refusal" {
+  text = report_at(sample_chart(:permitted), meters(10), meters(4), SiteLimit { percent: 70 })
+  expect text.starts_with("REFUSED: over the 70% limit by 1.846 t\n")
+  expect text.lines().last_items(7) == [
+    "Chart capacity  41.000 t",
+    "Limit 70%       28.700 t",
+    "  less hook      0.500 t",
+    "  less rigging   0.046 t  (given as 100 lb)",
+    "Net capacity    28.154 t",
+    "  less load     30.000 t",
+    "Margin          -1.846 t",
+  ]
+}
+
+test "a limit of 100% is reported like any other" {
+  text = report_at(sample_chart(:forbidden), meters(20), meters(3), SiteLimit { percent: 100 })
+  expect text.starts_with("REFUSED: over the 100% limit by 0.546 t\n")
+  expect text.contains("\nLimit 100%      30.000 t\n")
+}
+
+test "a site limit changes nothing outside the chart or beside a blank" {
+  (boom, radius) = each((meters(31), meters(5)), (meters(10), meters(2)), (meters(25), meters(3)))
+  chart = sample_chart(:permitted)
+  expect report_at(chart, boom, radius, SiteLimit { percent: 70 }) == report_at(chart, boom, radius)
 }
 
 test "a lift that needs a blank entry shows which" {

@@ -9,7 +9,7 @@ cd planner
 stet add "$library" cranes/liftcheck
 
 cat > src/main.tests <<'END'
-import cranes/liftcheck { Chart, Length, Lift, Move, Plan, Stretch, Weight }
+import cranes/liftcheck { Chart, Length, Lift, Move, Plan, SiteLimit, Stretch, Weight }
 
 const chart_file = "length unit: m\nweight unit: t\nradius/boom 10 20\n5 32 28\n8 17 -"
 
@@ -40,6 +40,16 @@ test "each kind of refusal can be told apart, and described" {
   heavy = lift_at(10, 17)
   expect liftcheck.describe(chart, heavy, liftcheck.assess(chart, heavy))
     .starts_with("REFUSED: overloaded by 0.57 t")
+}
+
+test "a lift is held to a site limit" {
+  chart = liftcheck.parse(chart_file)
+  planned = Lift { ..lift_at(10, 16), site_limit: SiteLimit { percent: 85 } }
+  verdict = liftcheck.assess(chart, planned)
+  expect verdict is :overloaded(found) and found.share == 14.45 and found.margin == -2.12
+  expect liftcheck.describe(chart, planned, verdict)
+    .starts_with("REFUSED: over the 85% limit by 2.12 t")
+  expect SiteLimit.read("85%") == planned.site_limit and liftcheck.Percent.of(101) is none
 }
 
 test "a chart is built without text, and a mistake in one can be caught" {
