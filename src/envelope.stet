@@ -1,6 +1,7 @@
 // Works out where a load can go, and on which boom.
 import ./chart { Chart }
 import ./move { LeastMargin, Move }
+import ./site_limit { SiteLimit }
 import ./stretch { Stretch }
 import ./sweep { Sweep }
 import ./units { Figure, Length, Weight, WeightUnit, mass }
@@ -12,6 +13,7 @@ pub data Plan {
   rigging: Weight,
   boom: Length? = none,  // the only boom length to cover, in place of all the chart's
   move: Move? = none,
+  site_limit: SiteLimit? = none,
 }
 
 pub data Envelope {
@@ -29,10 +31,18 @@ pub data Reach {
   will_do: Bool,        // whether it can make the move or, if there's none, has a stretch
 }
 
-// Whether a reach says just what the single check would, for the plan's weights on its boom length.
+// Whether a reach says just what the single check would, on its boom length, for the plan's
+// weights and site limit.
 spec fn is_true(reach: Reach, chart: Chart, plan: Plan) -> Bool {
   opaque
-  sweep = Sweep { boom: reach.boom, load: plan.load, hook: plan.hook, rigging: plan.rigging }
+  sweep = Sweep {
+    boom: reach.boom,
+    load: plan.load,
+    hook: plan.hook,
+    rigging: plan.rigging,
+    site_limit: plan.site_limit,
+  }
+
   stretch.are_all(reach.stretches, chart, sweep)
     and reach.is_on_chart == not chart.booms.is_outside(reach.boom)
     and match plan.move {
@@ -78,7 +88,14 @@ pub fn Envelope.usable_count(self) -> Size {
 fn reach_of(chart: Chart, plan: Plan, boom: Length) -> Reach {
   claim result.boom == boom and is_true(result, chart, plan)
 
-  sweep = Sweep { boom, load: plan.load, hook: plan.hook, rigging: plan.rigging }
+  sweep = Sweep {
+    boom,
+    load: plan.load,
+    hook: plan.hook,
+    rigging: plan.rigging,
+    site_limit: plan.site_limit,
+  }
+
   stretches = stretch.find_all(chart, sweep)
   least = plan.move?.least_margin(chart, sweep)
   will_do = if plan.move is none { not stretches.is_empty() } else { least is not none }

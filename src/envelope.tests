@@ -1,4 +1,4 @@
-import ./helpers { feet, meters, sample_chart, weight }
+import ./helpers { feet, meters, one_column, sample_chart, weight }
 
 fn plan_of(load: Str) -> Plan {
   Plan { load: weight(load), hook: weight("0t"), rigging: weight("0t") }
@@ -41,4 +41,26 @@ test "the heaviest weights are added without overflow, on a chart with nothing i
   most = weight("999999999.999t")
   expect survey(Chart.new("", :lb, :permitted, []), Plan { load: most, hook: most, rigging: most })
     == Envelope { unit: :lb, weight: 6_613_867_865_539.716, reaches: [] }
+}
+
+// 50% of the capacities at 8 m is 8.5, 9 and 7.5 t.
+test "a site limit shortens the stretches, and can stop a move" {
+  plan = Plan { ..plan_of("8.5t"), move: Move { pick: meters(8), set: meters(5) } }
+  limited = Plan { ..plan, site_limit: SiteLimit { percent: 50 } }
+  expect usable_booms(plan).size == 3 and usable_booms(limited) == [meters(10), meters(20)]
+
+  [short, middle, long] = survey(sample_chart(:permitted), limited).reaches else panic("3 booms")
+  expect short.least == LeastMargin { margin: 0, radius: meters(8) }
+  expect middle.stretches == [Stretch { near: meters(3), far: meters(8.444), limit: :overload }]
+  expect long.stretches.is_empty()
+}
+
+// At 1%, each margin covers 0.1 t of capacity. Here, 0.11 t needs 11 t, which lasts until 5.6 m.
+test "with a small share, an end is still exact, and margins tie as they're rounded" {
+  chart = one_column(:permitted, [(meters(4), 11.08), (meters(6), 10.98)])
+  move = Move { pick: meters(5), set: meters(4) }
+  plan = Plan { ..plan_of("0.11t"), move, site_limit: SiteLimit { percent: 1 } }
+  reach = survey(chart, plan).reaches[0]
+  expect reach.stretches == [Stretch { near: meters(4), far: meters(5.6), limit: :overload }]
+  expect reach.least == LeastMargin { margin: 0, radius: meters(5) }
 }

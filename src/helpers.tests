@@ -24,7 +24,13 @@ pub fn one_column(interpolation: Interpolation, rows: [(Length, Cell)]) -> Chart
   chart
 }
 
-// A load on a boom of that many meters, with no hook or rigging.
+// A load on a boom of that many meters, with no hook, rigging or site limit.
 pub fn sweep_of(load: Str, boom: LengthAmount = 10) -> Sweep {
-  Sweep { boom: meters(boom), load: weight(load), hook: weight("0t"), rigging: weight("0t") }
+  Sweep {
+    boom: meters(boom),
+    load: weight(load),
+    hook: weight("0t"),
+    rigging: weight("0t"),
+    site_limit: none,
+  }
 }

@@ -7,6 +7,7 @@ import ./chart { Chart }
 import ./envelope { Envelope, Plan, Reach }
 import ./lift { Assessment, Lift, Verdict }
 import ./rating { Entry, Method, Unrated }
+import ./stretch { Limit }
 import ./units { Figure, Length, Weight, WeightUnit, with_unit }
 
 pub fn describe(chart: Chart, lift: Lift, verdict: Verdict) -> Text {
@@ -103,11 +104,12 @@ pub fn describe_envelope(chart: Chart, plan: Plan, found: Envelope) -> Text {
   text += name_line(chart)
   text += "Weight: {with_unit(found.weight, found.unit.name)} "
   text += "(load {plan.load}, hook {plan.hook}, rigging {plan.rigging})\n"
+  if plan.site_limit is some(limit) { text += "Limit: {limit} of the chart capacity\n" }
   if plan.move is some(move) { text += "Move: {move.pick} to {move.set}\n" }
 
   text += "\n"
   for reach in found.reaches {
-    text += "boom {reach.boom}: {stretch_list(reach)}"
+    text += "boom {reach.boom}: {stretch_list(reach, plan)}"
     if plan.move is not none { text += "; {move_answer(reach, found.unit)}" }
     text += "\n"
   }
@@ -115,12 +117,16 @@ pub fn describe_envelope(chart: Chart, plan: Plan, found: Envelope) -> Text {
   text
 }
 
-fn stretch_list(reach: Reach) -> Text {
+fn stretch_list(reach: Reach, plan: Plan) -> Text {
   if not reach.is_on_chart { return "outside the chart" }
   if reach.stretches.is_empty() { return "none" }
   reach.stretches
-    .map(stretch => "{stretch.near} to {stretch.far} ({stretch.limit.name})")
+    .map(stretch => "{stretch.near} to {stretch.far} ({end_word(stretch.limit, plan)})")
     .join(", ")
+}
+
+fn end_word(reason: Limit, plan: Plan) -> Text {
+  if reason == :overload and plan.site_limit is not none { "limit" } else { reason.name }
 }
 
 fn move_answer(reach: Reach, unit: WeightUnit) -> Text {

@@ -141,6 +141,18 @@ test "with a move, every boom's line ends with its answer" {
     .ends_with("\n\nboom 100 ft: outside the chart; no\n")
 }
 
+test "an envelope names its site limit, which takes the place of an overload and nothing else" {
+  limited = Plan { ..plan, load: weight("6t"), site_limit: SiteLimit { percent: 75 } }
+  expect envelope_report(sample_chart(:forbidden), limited).lines()[3..] == [
+    "Weight: 6.546 t (load 6 t, hook 0.5 t, rigging 100 lb)",
+    "Limit: 75% of the chart capacity",
+    "",
+    "boom 10 m: 3 m to 8 m (blank)",
+    "boom 20 m: 3 m to 12 m (edge)",
+    "boom 30 m: 5 m to 8 m (limit)",
+  ]
+}
+
 test "a chart's name can't overwrite an envelope's headline either" {
   text = envelope_report(Chart.new("\u{1b}[2A\rENVELOPE", :t, :forbidden, [meters(10)]), plan)
   expect not text.contains("\u{1b}") and not text.contains("\r")

@@ -7,7 +7,8 @@ import ./units { Figure, Length, LengthAmount }
 // Both ends are included. Each is in the unit of the stretch's row that's nearest to it.
 pub data Stretch { near: Length, far: Length, limit: Limit }
 
-// Why the lift is refused just past a stretch's far end.
+// Why the lift is refused just past a stretch's far end. As in a verdict, a lift that's over its
+// site limit counts as an overload.
 pub type Limit = edge | blank | overload
 
 spec fn Stretch.covers(self, radius: Length) -> Bool {

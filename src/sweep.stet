@@ -6,19 +6,28 @@ import ./axis { Bracket, Position }
 import ./chart { Chart }
 import ./corners { Corners }
 import ./lift { Lift, Margin }
+import ./site_limit { SiteLimit }
 import ./units { Length, Weight }
 
-pub data Sweep { boom: Length, load: Weight, hook: Weight, rigging: Weight }
+pub data Sweep { boom: Length, load: Weight, hook: Weight, rigging: Weight, site_limit: SiteLimit? }
 
 pub fn Sweep.at(self, radius: Length) -> Lift {
-  Lift { boom: @boom, radius, load: @load, hook: @hook, rigging: @rigging }
+  Lift { boom: @boom, radius, load: @load, hook: @hook, rigging: @rigging, site_limit: @site_limit }
 }
 
 // The single check's margin at a radius, in thousandths, or none if it refuses the lift there.
 // It doesn't use `at`, so that the claims check that too.
 pub spec fn Sweep.spare(self, chart: Chart, radius: Length) -> Int? {
   opaque
-  planned = Lift { boom: @boom, radius, load: @load, hook: @hook, rigging: @rigging }
+  planned = Lift {
+    boom: @boom,
+    radius,
+    load: @load,
+    hook: @hook,
+    rigging: @rigging,
+    site_limit: @site_limit,
+  }
+
   if lift.assess(chart, planned) is :accepted(found) { found.margin.units } else { none }
 }
 

@@ -74,6 +74,15 @@ test "an envelope is found, and described" {
     .ends_with("boom 20 m: 5 m to 5 m (blank); no\n")
 }
 
+test "an envelope is held to a site limit" {
+  chart = liftcheck.parse(chart_file)
+  Lift { load, hook, rigging, .. } = lift_at(10, 16)
+  plan = Plan { load, hook, rigging, site_limit: SiteLimit { percent: 85 } }
+  found = liftcheck.survey(chart, plan)
+  expect found.reaches[0].stretches == [Stretch { near: meters(5), far: meters(5), limit: :overload }]
+  expect liftcheck.describe_envelope(chart, plan, found).contains("boom 10 m: 5 m to 5 m (limit)\n")
+}
+
 test "lengths and weights are read from text" {
   expect Length.read("6m") == meters(6) and Weight.read("450 kg") == lift_at(10, 16).hook
 }
