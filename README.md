@@ -55,6 +55,27 @@ With no move, a boom will do if it has a stretch. With one, it will do only if t
 
 The exit code is 0 if some boom will do and 1 if none will, with 2 and 3 as above. It's a mistake to give `--radius` with `--envelope`, `--pick` or `--set` without it, one of those two without the other, or any option twice.
 
+## A site's limit
+
+Most sites allow only a share of what the chart lists. `--limit`, a whole number from 1 to 100 with a percent sign, judges the lift against that share of the chart capacity. The hook and the rigging come off after the share is taken, and the margin is what's left under the limit. A lift exactly at the limit is accepted.
+
+```console
+$ out/liftcheck charts/metric.chart --boom 15m --radius 6m --load 16t --hook 450kg --rigging 0.12t --limit 85%
+REFUSED: over the 85% limit by 2.12 t
+…
+Chart capacity  17.000 t
+Limit 85%       14.450 t
+  less hook      0.450 t  (given as 450 kg)
+  less rigging   0.120 t
+Net capacity    13.880 t
+  less load     16.000 t
+Margin          -2.120 t
+```
+
+That exits with 1, like any refusal. A lift that's outside the chart or depends on a blank is reported as it is with no limit. Any other value, such as `85`, `0%` or `110%`, is a mistake in the arguments, as is a second `--limit`.
+
+The envelope takes `--limit` too, for its stretches and its move. It then has the line `Limit: 85% of the chart capacity` after `Weight`, and the word in brackets is `limit` in place of `overload`.
+
 ## Units and rounding
 
 Lengths are in `m` or `ft`, and weights in `kg`, `t` (1,000 kg, never a US ton) or `lb`. A lift can mix them, whatever the chart uses. A number has a decimal point, up to three decimals and no thousands separator. Lengths have to be under 100,000 and weights under 1,000,000,000.
@@ -63,7 +84,7 @@ Many planners write 25 tonnes as `25.000kg`, so the command won't guess. A load,
 
 The rule goes no further. In `16.250t`, `450.25kg`, `0.125kg` and `1250.125kg` the point is a decimal point, as it is in every length, in a chart's own figures and in the library, including `Weight.read`. So `25.000` in a chart in kg is 25 kg.
 
-Lengths are compared exactly, so 32.808 ft is between entries on a chart that lists 10 m. Weights are worked in thousandths of the chart's unit. The load, the hook and the rigging are each rounded up, and an interpolated capacity is rounded down.
+Lengths are compared exactly, so 32.808 ft is between entries on a chart that lists 10 m. Weights are worked in thousandths of the chart's unit. The load, the hook and the rigging are each rounded up, and an interpolated capacity is rounded down. A limit's share of the capacity is then rounded down too.
 
 ## Charts
 
@@ -113,6 +134,8 @@ fn summary(chart_file: Str) -> Text {
 `found.rating.entries` lists the entries used, and `liftcheck.describe` writes the command's report. To build a chart without text, call `Chart.new` and `add_row`, which stores an entry of zero as a blank.
 
 `liftcheck.survey(chart, Plan { load, hook, rigging })` returns the envelope as data, and a `Plan` can also have a `boom` and a `move`. The envelope's `reaches` has each boom length's `stretches`, its `least` margin on the move, and whether it `will_do`. `liftcheck.describe_envelope` writes the command's report. If a chart that's built by calls mixes units, each end of a stretch is in the unit of the stretch's row that's nearest to it.
+
+A `Lift` or a `Plan` can have a `site_limit`, such as `SiteLimit { percent: 85 }` or what `SiteLimit.read("85%")` returns. `found.share` is then what the limit allows, and `found.rating.capacity` is still the chart's. A lift that's over its limit is `:overloaded`, and a stretch that the limit ends has `limit: :overload`. Only the reports word those differently.
 
 ## What's proved, and what's tested
 

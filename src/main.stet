@@ -11,12 +11,14 @@ import ./envelope { Plan }
 import ./lift { Lift }
 import ./move { Move }
 import ./report
+import ./site_limit { SiteLimit }
 import ./units { Length }
 import ./written { ClearWeight }
 
 // Checks a crane lift against a load chart. Exits with 0 if it's accepted, and 1 if it's refused.
 // With --envelope, lists the stretches of radii at which each boom length can carry the load.
 // That exits with 0 if some boom will do, for the whole move if there's one, and 1 if none will.
+// With --limit, the lift is judged against that share of the capacity, less the hook and rigging.
 data Options {
   chart: cli.File,
   boom: Length?,         // the boom length, as in 24m or 80ft (optional with --envelope)
@@ -24,6 +26,7 @@ data Options {
   load: ClearWeight,     // the weight of the load, as in 3.2t, 3200kg or 7000lb
   hook: ClearWeight,     // the weight of the hook block
   rigging: ClearWeight,  // the total weight of the slings and shackles
+  limit: SiteLimit?,     // the share of the chart capacity that the site allows, from 1% to 100%
   envelope: Bool,        // in place of --radius, show where the load can go, and on which boom
   pick: Length?,         // with --envelope and --set, the radius at which a move starts
   set: Length?,          // with --envelope and --pick, the radius at which it ends
@@ -42,6 +45,7 @@ Options is cli.Cli {
   load as "--load WEIGHT",
   hook as "--hook WEIGHT",
   rigging as "--rigging WEIGHT",
+  limit as "--limit PERCENT",
   pick as "--pick LENGTH",
   set as "--set LENGTH"
 }
@@ -207,6 +211,7 @@ fn check_lift(chart: Chart, options: Options) -> (Text, Bool) {
     load: options.load.weight,
     hook: options.hook.weight,
     rigging: options.rigging.weight,
+    site_limit: options.limit,
   }
 
   verdict = lift.assess(chart, planned)
@@ -234,6 +239,7 @@ fn survey_booms(chart: Chart, options: Options) -> (Text, Bool) {
     } else {
       none
     },
+    site_limit: options.limit,
   }
 
   found = envelope.survey(chart, plan)
