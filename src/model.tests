@@ -20,6 +20,7 @@ type Listed = Int where 0 <= it <= 100_000_000
 type Gear = Int where 0 <= it <= 2000
 type Nudge = Int where -2 <= it <= 2
 type Mark = Int where 0 <= it <= 2
+type Percent = Int where 1 <= it <= 100
 type Twelfths = Int where 1 <= it <= 11
 
 // A chart of three by three entries.
@@ -125,6 +126,15 @@ fn Table.capacity(self, boom: Distance, radius: Distance) -> Capacity {
   :thousandths(if @may_interpolate { Int(total / shares) } else { lowest })
 }
 
+// Only whole thousandths of a site's share count.
+fn allowed(capacity: Int, percent: Percent?) -> Int {
+  if percent is some(share) { capacity * share / 100 } else { capacity }
+}
+
+fn limit_argument(percent: Percent?) -> Text {
+  if percent is some(share) { " --limit {share}%" } else { "" }
+}
+
 fn Table.deduction(self, mass: Mass) -> Int {
   exact = i128(mass.amount) * mass.scale.micrograms
   Int(exact / @scale.micrograms) + if exact % @scale.micrograms == 0 { 0 } else { 1 }
@@ -188,7 +198,9 @@ test "the command agrees with a plain model" (
   gear: [Gear; 2],
   scales: [Scale; 3],
   excess: Nudge,
+  drawn_percent: Percent,
 ) with scenarios {
+  percent = each<Percent?>(none, drawn_percent)
   boom = chart.distance(chart.boom_gaps, places[0])
   radius = chart.distance(chart.radius_gaps, places[1])
   hook = Mass { amount: gear[0], scale: scales[0] }
@@ -197,17 +209,18 @@ test "the command agrees with a plain model" (
 
   // The load is chosen to be right at the limit, where rounding decides the verdict.
   gross = if capacity is :thousandths(amount) { amount } else { 0 }
-  net = gross - chart.deduction(hook) - chart.deduction(rigging)
+  net = allowed(gross, percent) - chart.deduction(hook) - chart.deduction(rigging)
   limit = Int(i128(net) * chart.scale.micrograms / scales[2].micrograms)
   load = Mass { amount: max(limit + excess, 0), scale: scales[2] }
   margin = net - chart.deduction(load)
 
   unit = chart.scale.name
   is_accepted = capacity is :thousandths(_) and margin >= 0
+  fault = if percent is some(share) { "over the {share}% limit" } else { "overloaded" }
   headline = match capacity {
     :outside => "REFUSED: {chart.outside(boom, radius)}"
     :blank => "REFUSED: the lift depends on a blank entry"
-    :thousandths(_) if margin < 0 => "REFUSED: overloaded by {short(-margin)} {unit}"
+    :thousandths(_) if margin < 0 => "REFUSED: {fault} by {short(-margin)} {unit}"
     :thousandths(_) => "ACCEPTED: the margin is {short(margin)} {unit}"
   }
 
@@ -216,17 +229,24 @@ test "the command agrees with a plain model" (
   match capacity {
     :outside => {}
     :blank => expected += ["Entries needed:"] + entries
-    :thousandths(_) => expected += [chart.caption(entries.size - 1)] + entries + [
-      "Chart capacity {decimal(gross)} {unit}",
-      chart.deduction_line("hook", hook),
-      chart.deduction_line("rigging", rigging),
-      "Net capacity {decimal(net)} {unit}",
-      chart.deduction_line("load", load),
-      "Margin {decimal(margin)} {unit}",
-    ]
+    :thousandths(_) => {
+      expected += [chart.caption(entries.size - 1)] + entries
+      expected.push("Chart capacity {decimal(gross)} {unit}")
+      if percent is some(share) {
+        expected.push("Limit {share}% {decimal(allowed(gross, share))} {unit}")
+      }
+
+      expected += [
+        chart.deduction_line("hook", hook),
+        chart.deduction_line("rigging", rigging),
+        "Net capacity {decimal(net)} {unit}",
+        chart.deduction_line("load", load),
+        "Margin {decimal(margin)} {unit}",
+      ]
+    }
   }
 
-  place = "chart --boom {boom.argument()} --radius {radius.argument()}"
+  place = "chart --boom {boom.argument()} --radius {radius.argument()}{limit_argument(percent)}"
   weights = [("--load", load), ("--hook", hook), ("--rigging", rigging)]
   scenarios.run(main.main, autostart: false, files: [("chart", chart.file().bytes)], () => {
     if weights.first_where(((_, mass)) => mass.is_unclear()) is some((option, _)) {
@@ -249,22 +269,28 @@ type Outcome = margin(Int) | refused(Text)
 
 fn Distance.nanometers(self) -> Int { @amount * @ruler.nanometers / 1000 }
 
-fn Table.outcome(self, boom: Distance, radius: Distance, weight: Int) -> Outcome {
+fn Table.outcome(
+  self,
+  boom: Distance,
+  radius: Distance,
+  weight: Int,
+  percent: Percent?,
+) -> Outcome {
   match @capacity(boom, radius) {
     :outside => :refused("edge")
     :blank => :refused("blank")
-    :thousandths(amount) => if amount < weight {
-      :refused("overload")
+    :thousandths(amount) => if allowed(amount, percent) < weight {
+      :refused(if percent is none { "overload" } else { "limit" })
     } else {
-      :margin(amount - weight)
+      :margin(allowed(amount, percent) - weight)
     }
   }
 }
 
-fn Table.stretches(self, boom: Distance, weight: Int) -> List<Text> {
+fn Table.stretches(self, boom: Distance, weight: Int, percent: Percent?) -> List<Text> {
   var found = List<Text>(), near: Int? = none
   for amount in 0..=marks(@radius_gaps)[2] + 1 {
-    match @outcome(boom, Distance { amount, ruler: @ruler }, weight) {
+    match @outcome(boom, Distance { amount, ruler: @ruler }, weight, percent) {
       :margin(_) => near = near else amount
       :refused(word) => if near.take() is some(start) {
         found.push("{@length(start)} to {@length(amount - 1)} ({word})")
@@ -276,14 +302,20 @@ fn Table.stretches(self, boom: Distance, weight: Int) -> List<Text> {
 }
 
 // Returns none unless the lift is accepted at each radius on the way, in both units.
-fn Table.least_margin(self, boom: Distance, ends: [Distance], weight: Int) -> Text? {
+fn Table.least_margin(
+  self,
+  boom: Distance,
+  ends: [Distance],
+  weight: Int,
+  percent: Percent?,
+) -> Text? {
   [near, far] = ends.sorted_by(end => end.nanometers()) else panic("there are two ends")
   var margins = List<Int>()
   for ruler in Ruler.all {
     for amount in 0..=far.nanometers() * 1000 / ruler.nanometers {
       radius = Distance { amount, ruler }
       if radius.nanometers() < near.nanometers() { continue }
-      :margin(margin) = @outcome(boom, radius, weight) else return none
+      :margin(margin) = @outcome(boom, radius, weight, percent) else return none
       margins.push(margin)
     }
   }
@@ -292,8 +324,9 @@ fn Table.least_margin(self, boom: Distance, ends: [Distance], weight: Int) -> Te
   rows = marks(@radius_gaps)
     .map(amount => Distance { amount, ruler: @ruler })
     .filter(row => near.nanometers() < row.nanometers() < far.nanometers())
-  place = ([near] + rows + [far]).last_where(at => @outcome(boom, at, weight) == :margin(least))
-    else panic("the least margin is at an end or a row")
+  place = ([near] + rows + [far]).last_where(
+    at => @outcome(boom, at, weight, percent) == :margin(least)
+  ) else panic("the least margin is at an end or a row")
   "least margin {short(least)} {@scale.name} at {place.shown()}"
 }
 
@@ -309,7 +342,9 @@ test "the envelope agrees with trying every radius" (
   gear: [Gear; 2],
   scales: [Scale; 3],
   excess: Nudge,
+  drawn_percent: Percent,
 ) with scenarios {
+  percent = each<Percent?>(none, drawn_percent)
   var chart = Table { ..drawn, radius_gaps: [radius_gaps[0], radius_gaps[1], radius_gaps[2]] }
   if has_ties {
     for edit row in chart.capacities {
@@ -334,14 +369,14 @@ test "the envelope agrees with trying every radius" (
   )
 
   gross = if capacity is :thousandths(amount) { amount } else { 0 }
-  net = gross - chart.deduction(hook) - chart.deduction(rigging)
+  net = allowed(gross, percent) - chart.deduction(hook) - chart.deduction(rigging)
   limit = Int(i128(net) * chart.scale.micrograms / scales[2].micrograms)
   load = Mass { amount: max(limit + excess, 0), scale: scales[2] }
   weight = chart.deduction(load) + chart.deduction(hook) + chart.deduction(rigging)
 
   var lines = "", usable = 0
   for boom in booms {
-    stretches = chart.stretches(boom, weight)
+    stretches = chart.stretches(boom, weight, percent)
     lines += "boom {boom.shown()}: "
       + if chart.neighbors(chart.boom_gaps, boom).is_empty() {
         "outside the chart"
@@ -352,7 +387,7 @@ test "the envelope agrees with trying every radius" (
       }
 
     if ends is some(radii) {
-      least = chart.least_margin(boom, radii, weight)
+      least = chart.least_margin(boom, radii, weight, percent)
       lines += if least is some(text) { "; yes, {text}" } else { "; no" }
       if least is not none { usable += 1 }
     } else if not stretches.is_empty() {
@@ -363,10 +398,12 @@ test "the envelope agrees with trying every radius" (
   }
 
   weights = [("--load", load), ("--hook", hook), ("--rigging", rigging)]
-  var arguments = "chart --envelope {weight_arguments(weights, clarify: true)}"
+  var arguments =
+    "chart --envelope {weight_arguments(weights, clarify: true)}{limit_argument(percent)}"
   var stdout = "ENVELOPE: {usable} of {booms.size} boom lengths will do\n\n"
   stdout += "Weight: {short(weight)} {chart.scale.name} "
   stdout += "(load {load.shown()}, hook {hook.shown()}, rigging {rigging.shown()})\n"
+  if percent is some(share) { stdout += "Limit: {share}% of the chart capacity\n" }
   if one_boom is not none { arguments += " --boom {booms[0].argument()}" }
   if ends is some([pick, set]) {
     arguments += " --pick {pick.argument()} --set {set.argument()}"

@@ -30,7 +30,7 @@ awk 'BEGIN {
 }' > chart
 
 lift() {
-  "$PROGRAM" "$1" --boom 999.5m --radius 999.5m --hook 100kg --rigging 5kg --load "$2"
+  "$PROGRAM" "$1" --boom 999.5m --radius 999.5m --hook 100kg --rigging 5kg --load "$2" ${3:+"$3"}
 }
 
 expect_exit 0 lift chart 8900.5kg
@@ -39,9 +39,12 @@ expect_text out 'ACCEPTED: the margin is 0 kg'
 expect_exit 1 lift chart 8900.501kg
 expect_text out 'REFUSED: overloaded by 0.001 kg'
 
+expect_exit 1 lift chart 8900.5kg --limit=85%
+expect_text out 'REFUSED: over the 85% limit by 1350.825 kg'
+
 envelope() {
   expect_exit "$1" timeout 20 "$PROGRAM" "$2" --envelope --pick 1m --set "$3" \
-    --load 9t --hook 990kg --rigging 10kg
+    --load 9t --hook 990kg --rigging 10kg ${4:+"$4"}
 }
 
 envelope 0 chart 950m
@@ -63,6 +66,9 @@ awk 'BEGIN {
 envelope 1 zigzag 99m
 expect_text out 'boom 1000 m: 99 m to 165 m (overload), 231 m to 363 m (overload), '
 expect_text out ', 98835 m to 98967 m (overload); no'
+
+envelope 1 zigzag 99m --limit=80%
+expect_text out 'boom 1000 m: 99 m to 148.5 m (limit), 247.5 m to 346.5 m (limit), '
 
 expect_exit 2 lift missing 1t
 expect_text err 'no such file or folder'
