@@ -1,7 +1,7 @@
 // Checks a lift against a load chart. `assess` is the library's main call.
 import ./chart { Chart }
 import ./rating { Rating, Unrated }
-import ./site_limit { SiteLimit }
+import ./site_limit { SiteLimit, percent_allowed }
 import ./units { Figure, Length, Weight, WeightAmount, WeightUnit, mass }
 
 // The hook and the rigging have no defaults, so that a caller can't forget them.
@@ -24,8 +24,7 @@ pub type Verdict =
 pub data Assessment {
   unit: WeightUnit,
   rating: Rating,
-  // what the site limit allows of the rating's capacity, if there's one
-  share: WeightAmount? = none,
+  share: WeightAmount? = none,  // what a site limit allows of the rating's capacity
   hook: Figure,
   rigging: Figure,
   net_capacity: Figure,  // that share or else the whole capacity, less the hook and the rigging
@@ -56,13 +55,15 @@ pub fn assess(chart: Chart, lift: Lift) -> Verdict {
   }
 
   // The margin is never overstated, and rounding the three weights costs less than 0.003 of it.
+  // Rounding a site limit's share costs less than 0.001 more. These masses are times 100.
   claim if result is :accepted(found) | :overloaded(found) {
-    spare = mass(found.rating.capacity, chart.weight_unit) - hanging_mass(lift)
-    0 <= spare - mass(found.margin, chart.weight_unit) < mass(0.003, chart.weight_unit)
+    allowed = percent_allowed(lift.site_limit) * mass(found.rating.capacity, chart.weight_unit)
+    lost = allowed - 100 * (hanging_mass(lift) + mass(found.margin, chart.weight_unit))
+    0 <= lost < 100 * mass(if lift.site_limit is none { 0.003 } else { 0.004 }, chart.weight_unit)
   }
 
-  // An accepted lift never weighs more than the chart lists for some neighboring entry. Unless the
-  // chart permits interpolation, that's so for every one.
+  // An accepted lift never weighs more than the chart lists for some neighboring entry, or than its
+  // site allows of that. Unless the chart permits interpolation, that's so for every one.
   claim if result is :accepted(found) {
     (any entry in found.rating.entries { bears(entry, chart, lift) })
       and (chart.interpolation == :permitted
@@ -96,14 +97,18 @@ spec fn hanging_mass(lift: Lift) -> Int {
 }
 
 spec fn bears(entry: rating.Entry, chart: Chart, lift: Lift) -> Bool {
-  entry.capacity is some(listed) and hanging_mass(lift) <= mass(listed, chart.weight_unit)
+  entry.capacity is some(listed)
+    and hanging_mass(lift) <= mass(listed, chart.weight_unit)
+    and 100 * hanging_mass(lift)
+      <= percent_allowed(lift.site_limit) * mass(listed, chart.weight_unit)
 }
 
 spec fn adds_up(found: Assessment, chart: Chart, lift: Lift) -> Bool {
   found.unit == chart.weight_unit
+    and found.share == lift.site_limit?.share_of(found.rating.capacity)
     and found.hook == lift.hook.rounded_up(found.unit)
     and found.rigging == lift.rigging.rounded_up(found.unit)
     and found.load == lift.load.rounded_up(found.unit)
-    and found.net_capacity == found.rating.capacity - found.hook - found.rigging
+    and found.net_capacity == (found.share else found.rating.capacity) - found.hook - found.rigging
     and found.margin == found.net_capacity - found.load
 }

@@ -61,6 +61,7 @@ spec fn asks_for(options: Options, planned: Lift) -> Bool {
     and planned.load == options.load.weight
     and planned.hook == options.hook.weight
     and planned.rigging == options.rigging.weight
+    and planned.site_limit == options.limit
 }
 
 spec fn asks_for_envelope(options: Options, plan: Plan) -> Bool {
@@ -68,6 +69,7 @@ spec fn asks_for_envelope(options: Options, plan: Plan) -> Bool {
     and plan.load == options.load.weight
     and plan.hook == options.hook.weight
     and plan.rigging == options.rigging.weight
+    and plan.site_limit == options.limit
     and plan.boom == options.boom
     and plan.move?.pick == options.pick
     and plan.move?.set == options.set

@@ -6,8 +6,15 @@ pub type Percent = Int where 1 <= it <= 100
 
 pub data SiteLimit { percent: Percent }
 
+// How many hundredths of the capacity may be used.
+pub spec fn percent_allowed(limit: SiteLimit?) -> Int {
+  if limit is some(given) { given.percent } else { 100 }
+}
+
 // The share is rounded down, to 0.001 of the capacity's unit.
 pub fn SiteLimit.share_of(self, capacity: WeightAmount) -> WeightAmount {
+  claim 0 <= capacity.units * @percent - result.units * 100 < 100
+
   capacity.mul_div(@percent, 100, :floor) else panic("a share is no more than the whole")
 }
 
@@ -20,6 +27,10 @@ pub SiteLimit is FromText {
 
   // Reads digits and a percent sign, such as "85%".
   fn read(text: Str) -> SiteLimit? {
+    claim if result is some(found) {
+      text.ends_with("%") and text.bytes[..text.size - 1].parse_digits(10) == found.percent
+    }
+
     digits = try text.strip_suffix("%")
     SiteLimit { percent: try Percent.of(try digits.parse_digits(10)) }
   }

@@ -6,7 +6,7 @@ import ./axis { Bracket, Position }
 import ./chart { Chart }
 import ./corners { Corners }
 import ./lift { Lift, Margin }
-import ./site_limit { SiteLimit }
+import ./site_limit { SiteLimit, percent_allowed }
 import ./units { Length, Weight }
 
 pub data Sweep { boom: Length, load: Weight, hook: Weight, rigging: Weight, site_limit: SiteLimit? }

@@ -112,7 +112,7 @@ spec fn gap_of(chart: Chart, sweep: Sweep, low: Int, high: Int, least: Int) -> G
   }
 }
 
-// How far a row's exact capacity is above the weight and the margin that's wanted, on a scale
+// How far a row's exact capacity is above what's needed for the margin that's wanted, on a scale
 // that's the same for every row. It's none if the row gives this boom length no capacity.
 spec fn surplus(chart: Chart, sweep: Sweep, row: Int, least: Int) -> Int? {
   opaque
@@ -122,7 +122,7 @@ spec fn surplus(chart: Chart, sweep: Sweep, row: Int, least: Int) -> Int? {
   columns = try chart.booms.bracket(sweep.boom)
   short = try chart.rows[row][columns.low]
   long = try chart.rows[row][columns.high]
-  needed = weight_of(chart, sweep) + least
+  needed = capacity_needed(chart, sweep, least)
   match chart.interpolation {
     :forbidden => min(short.units, long.units) - needed
     :permitted => blended(short.units - needed, long.units - needed, columns.position)
@@ -131,6 +131,13 @@ spec fn surplus(chart: Chart, sweep: Sweep, row: Int, least: Int) -> Int? {
 
 spec fn blended(low: Int, high: Int, position: Position) -> Int {
   low * (position.span - position.offset) + high * position.offset
+}
+
+// The least chart capacity whose share covers the weight and the margin that's wanted. It's the
+// same at every radius, so a site limit acts just like a heavier load.
+spec fn capacity_needed(chart: Chart, sweep: Sweep, least: Int) -> Int {
+  opaque
+  (100 * (weight_of(chart, sweep) + least)).ceil_div(percent_allowed(sweep.site_limit))
 }
 
 spec fn weight_of(chart: Chart, sweep: Sweep) -> Int {
@@ -158,7 +165,7 @@ proof fn by_brackets(chart: Chart, sweep: Sweep, radius: Length, least: Int) {
   if chart.booms.bracket(sweep.boom) is some(columns)
       and chart.radii.bracket(radius) is some(rows)
       and corners_in(chart, rows, columns) is some(around) {
-    needed = weight_of(chart, sweep) + least
+    needed = capacity_needed(chart, sweep, least)
     gap = gap_of(chart, sweep, rows.low, rows.high, least)
     prove if rows.low == rows.high {
       gap.start == radius.exact()
@@ -198,7 +205,7 @@ proof fn by_corners(chart: Chart, sweep: Sweep, radius: Length, least: Int) {
     == (chart.booms.bracket(sweep.boom) is some(columns)
       and chart.radii.bracket(radius) is some(rows)
       and corners_in(chart, rows, columns) is some(around)
-      and weight_of(chart, sweep) + least <= match chart.interpolation {
+      and capacity_needed(chart, sweep, least) <= match chart.interpolation {
         :forbidden => around.lowest().units
         :permitted => around.interpolated(columns.position, rows.position).units
       })
