@@ -135,7 +135,7 @@ fn summary(chart_file: Str) -> Text {
 
 `liftcheck.survey(chart, Plan { load, hook, rigging })` returns the envelope as data, and a `Plan` can also have a `boom` and a `move`. The envelope's `reaches` has each boom length's `stretches`, its `least` margin on the move, and whether it `will_do`. `liftcheck.describe_envelope` writes the command's report. If a chart that's built by calls mixes units, each end of a stretch is in the unit of the stretch's row that's nearest to it.
 
-A `Lift` or a `Plan` can have a `site_limit`, such as `SiteLimit { percent: 85 }` or what `SiteLimit.read("85%")` returns. `found.share` is then what the limit allows, and `found.rating.capacity` is still the chart's. A lift that's over its limit is `:overloaded`, and a stretch that the limit ends has `limit: :overload`. Only the reports word those differently.
+A `Lift` or a `Plan` can have a `site_limit`, such as `SiteLimit { percent: 85 }` or what `SiteLimit.read("85%")` returns. `found.share` is then what the limit allows, and `found.rating.capacity` is still the chart's. A lift that's over its limit is `:overloaded`, and a stretch that the limit ends has `limit: :overload`. Only the reports word those differently. `site_limit` and `share` have defaults, so code that gives no limit can leave them out, but a pattern that takes a `Lift`, a `Plan` or an `Assessment` apart has to name them or end with `..`.
 
 ## What's proved, and what's tested
 
@@ -148,15 +148,16 @@ A `Lift` or a `Plan` can have a `site_limit`, such as `SiteLimit { percent: 85 }
 
 Every chart, however it's built, has increasing axes, complete rows and no capacity of zero. `Chart.new` and `add_row` refuse only lengths out of order or a row of the wrong size. `add_row` turns each zero into a blank, and keeps every other entry as it's given.
 
-**Assessing a lift** (`lift.assess`) is proved for every chart and lift:
+**Assessing a lift** (`lift.assess`) is proved for every chart and lift, with any site limit or none:
 
 - A lift is refused with no capacity exactly when it's outside the chart or has a blank neighbor, which includes one that was given as zero. The reason given is the first that applies of the boom length, the radius and a blank.
 - Inside the chart, the entries reported are exactly its neighbors, each once. The capacity is the lowest of them or, only if the chart permits it, their bilinear interpolation rounded down. It's never more than the highest of them, and the verdict names the method that was used.
-- The margin is that capacity less the load, the hook and the rigging, and the lift is accepted exactly when the margin isn't negative.
-- Rounding never increases the margin. Rounding the three weights costs less than 0.003 of the chart's unit, and rounding an interpolation less than 0.001. Lengths are compared exactly. The claims define each unit's size separately from the code.
+- The margin is that capacity, or a site limit's share of it rounded down, less the load, the hook and the rigging, and the lift is accepted exactly when the margin isn't negative.
+- Rounding never increases the margin. Rounding the three weights costs less than 0.003 of the chart's unit, and rounding an interpolation or a share less than 0.001 each. Lengths are compared exactly. The claims define each unit's size separately from the code.
+- An accepted lift never weighs more than its highest neighbor, or than a site limit's share of that. Unless the chart permits interpolation, that goes for its lowest neighbor.
 - It never overflows or crashes.
 
-**An envelope** (`envelope.survey`) is proved for every chart and plan, against the single check itself:
+**An envelope** (`envelope.survey`) is proved for every chart and plan, against the single check itself, given the same site limit or none:
 
 - It covers each of the chart's boom lengths in order, or only the one that's given, and says truly whether each is on the chart.
 - The single check accepts the lift at every radius within a stretch, in either unit.
@@ -168,22 +169,22 @@ Every chart, however it's built, has increasing axes, complete rows and no capac
 
 **The command** is proved to do this:
 
-- Without `--envelope`, it assesses at most one lift, with the five values in its options, on the chart that's written in the file that it was given. With it, it works out at most one envelope, for the weights, the boom length and the move in its options, on that chart.
-- A length or a weight that it reads has the number and the unit that were written.
+- Without `--envelope`, it assesses at most one lift, with the five values and any limit in its options, on the chart that's written in the file that it was given. With it, it works out at most one envelope, for the weights, the boom length, the move and the limit in its options, on that chart.
+- A length or a weight that it reads has the number and the unit that were written. A limit that it reads was written as that number and a percent sign.
 - It never gives a verdict or an envelope for a weight that's unclear.
 - Without `--envelope`, it exits with 0 only if that lift was accepted or its one argument asked for help, and with 1 only if the lift was refused. For a lift, it has then printed just the report on that verdict, which begins with ACCEPTED or REFUSED to match.
 - With `--envelope`, it exits with 0 only if some boom will do, and with 1 only if none will. It has then printed just the report on that envelope.
 - It exits with 2 exactly when the arguments, the file or the chart couldn't be read, it found `--envelope` twice, or help was asked for among other arguments, and with 3 exactly when writing the report failed.
 
-**The proofs stop** at Stet's standard library, which they trust to split the command line, read the file and turn digits into a decimal. The limits on a number's size are checked as it's read. Nothing can check that a chart was copied correctly from the maker's.
+**The proofs stop** at Stet's standard library, which they trust to split the command line, read the file and turn digits into a number. The limits on a number's size are checked as it's read. Nothing can check that a chart was copied correctly from the maker's.
 
 **These are only tested:**
 
 - A lift's report after its first word, including the figures as they're printed and the order of the entries.
 - All the text of an envelope's report, including its `yes` and `no`.
-- The reason that's given for the end of a stretch. On a chart that mixes units, the unit of each end, and that no more is left out than rounding calls for.
+- The reason that's given for the end of a stretch, and the word for it. On a chart that mixes units, the unit of each end, and that no more is left out than rounding calls for.
 - Which flag sets which option, that valid options are accepted, and that missing, repeated or clashing ones aren't.
 - Which mistake an error describes, and its wording.
 - That the functions in liftcheck.stet just call those of the same names in src/. A script tries them from another project.
 
-One test compares the command's exit code and its whole report, apart from spacing and the chart's name, with a separate plain model, on generated charts with decimals and loads right at the limit. A second does the same for the envelope, with a model that tries every radius. Another writes out generated charts and reads them back. A script runs the built command on charts of 1,000 by 1,000 entries, where an envelope takes about a second at most.
+One test compares the command's exit code and its whole report, apart from spacing and the chart's name, with a separate plain model, on generated charts with decimals and loads right at the limit. A second does the same for the envelope, with a model that tries every radius. Both run each case with a site limit and without. Another writes out generated charts and reads them back. A script runs the built command on charts of 1,000 by 1,000 entries, where an envelope takes about a second. The slowest that we could make with a site limit takes about four.
