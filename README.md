@@ -135,7 +135,9 @@ fn summary(chart_file: Str) -> Text {
 
 `liftcheck.survey(chart, Plan { load, hook, rigging })` returns the envelope as data, and a `Plan` can also have a `boom` and a `move`. The envelope's `reaches` has each boom length's `stretches`, its `least` margin on the move, and whether it `will_do`. `liftcheck.describe_envelope` writes the command's report. If a chart that's built by calls mixes units, each end of a stretch is in the unit of the stretch's row that's nearest to it.
 
-A `Lift` or a `Plan` can have a `site_limit`, such as `SiteLimit { percent: 85 }` or what `SiteLimit.read("85%")` returns. `found.share` is then what the limit allows, and `found.rating.capacity` is still the chart's. A lift that's over its limit is `:overloaded`, and a stretch that the limit ends has `limit: :overload`. Only the reports word those differently. `site_limit` and `share` have defaults, so code that gives no limit can leave them out, but a pattern that takes a `Lift`, a `Plan` or an `Assessment` apart has to name them or end with `..`.
+A `Lift` or a `Plan` can have a `site_limit`, such as `SiteLimit { percent: 85 }`. `found.share` is then what the limit allows, and `found.rating.capacity` is still the chart's. A lift that's over its limit is `:overloaded`, and a stretch that the limit ends has `limit: :overload`. Only the reports word those differently. `site_limit` and `share` have defaults, so code that gives no limit can leave them out, but a pattern that takes a `Lift`, a `Plan` or an `Assessment` apart has to name them or end with `..`.
+
+`SiteLimit.read("85%")` reads a limit from text, and returns `none` for a mistake such as `85` or `0%`. **Check for that before you use it.** A `site_limit` of `none` means no limit, so the lift would be judged against the whole capacity.
 
 ## What's proved, and what's tested
 
@@ -150,11 +152,11 @@ Every chart, however it's built, has increasing axes, complete rows and no capac
 
 **Assessing a lift** (`lift.assess`) is proved for every chart and lift, with any site limit or none:
 
-- A lift is refused with no capacity exactly when it's outside the chart or has a blank neighbor, which includes one that was given as zero. The reason given is the first that applies of the boom length, the radius and a blank.
+- A lift is refused with no capacity exactly when it's outside the chart or has a blank neighbor, which includes one that was given as zero. If several reasons apply, it names the boom length first, then the radius, then a blank.
 - Inside the chart, the entries reported are exactly its neighbors, each once. The capacity is the lowest of them or, only if the chart permits it, their bilinear interpolation rounded down. It's never more than the highest of them, and the verdict names the method that was used.
-- The margin is that capacity, or a site limit's share of it rounded down, less the load, the hook and the rigging, and the lift is accepted exactly when the margin isn't negative.
+- The margin is that capacity less the load, the hook and the rigging. With a site limit, the share is taken first, and rounded down. The lift is accepted exactly when the margin isn't negative.
 - Rounding never increases the margin. Rounding the three weights costs less than 0.003 of the chart's unit, and rounding an interpolation or a share less than 0.001 each. Lengths are compared exactly. The claims define each unit's size separately from the code.
-- An accepted lift never weighs more than its highest neighbor, or than a site limit's share of that. Unless the chart permits interpolation, that goes for its lowest neighbor.
+- An accepted lift, with its hook and rigging, never weighs more than its lowest neighbor, or its highest if the chart permits interpolation. With a site limit, it's within that share of the same entry.
 - It never overflows or crashes.
 
 **An envelope** (`envelope.survey`) is proved for every chart and plan, against the single check itself, given the same site limit or none:
@@ -164,24 +166,26 @@ Every chart, however it's built, has increasing axes, complete rows and no capac
 - If the chart's radii are all in one unit, as in any chart that's read from text, every accepted radius in that unit is in a stretch.
 - The stretches are in order, with a refused row between each and the next.
 - With no move, a boom will do exactly when the lift is accepted at some radius. With one, it will do exactly when the lift is accepted at every radius from the pick to the set, in either unit.
-- It then has a least margin, and not otherwise. That's the single check's margin at the place that's named, and no radius on the way has less. The place is the pick, the set or a row between them, and the furthest out of those on a tie.
+- A boom has a least margin exactly when there's a move and it can make it. That's the single check's margin at the place that's named, and no radius on the way has less. The place is the pick, the set or a row between them, and the furthest out of those on a tie.
 - The weight is never understated, and rounding adds less than 0.003 of the chart's unit.
 
 **The command** is proved to do this:
 
-- Without `--envelope`, it assesses at most one lift, with the five values and any limit in its options, on the chart that's written in the file that it was given. With it, it works out at most one envelope, for the weights, the boom length, the move and the limit in its options, on that chart.
+- It works out at most one verdict or, with `--envelope`, one envelope. It uses the chart in the file that it was given, and the weights, the lengths and any limit in its options.
 - A length or a weight that it reads has the number and the unit that were written. A limit that it reads was written as that number and a percent sign.
 - It never gives a verdict or an envelope for a weight that's unclear.
 - Without `--envelope`, it exits with 0 only if that lift was accepted or its one argument asked for help, and with 1 only if the lift was refused. For a lift, it has then printed just the report on that verdict, which begins with ACCEPTED or REFUSED to match.
 - With `--envelope`, it exits with 0 only if some boom will do, and with 1 only if none will. It has then printed just the report on that envelope.
-- It exits with 2 exactly when the arguments, the file or the chart couldn't be read, it found `--envelope` twice, or help was asked for among other arguments, and with 3 exactly when writing the report failed.
+- It exits with 2 exactly when it rejects the arguments or the chart, or can't read the file. Which arguments it rejects is only tested.
+- It exits with 3 exactly when writing the report failed.
 
 **The proofs stop** at Stet's standard library, which they trust to split the command line, read the file and turn digits into a number. The limits on a number's size are checked as it's read. Nothing can check that a chart was copied correctly from the maker's.
 
 **These are only tested:**
 
 - A lift's report after its first word, including the figures as they're printed and the order of the entries.
-- All the text of an envelope's report, including its `yes` and `no`.
+- All the text of an envelope's report, including its radii and margins as they're printed, and its `yes` and `no`.
+- That an envelope and the command never crash. Their proofs cover every answer that they give, but not that they always give one.
 - The reason that's given for the end of a stretch, and the word for it. On a chart that mixes units, the unit of each end, and that no more is left out than rounding calls for.
 - Which flag sets which option, that valid options are accepted, and that missing, repeated or clashing ones aren't.
 - Which mistake an error describes, and its wording.
