@@ -1,0 +1,42 @@
+#!/bin/sh
+# Checks that slips which could pass an unsafe lift don't compile in a project that uses the
+# library. It runs in an empty folder.
+set -eu
+
+library=$(cd "$(dirname "$0")/.." && pwd)
+stet new planner tool empty
+cd planner
+stet add "$library" cranes/liftcheck
+
+failures=0
+
+# Writes a module with the given code, which is on its line 2, and checks it.
+compiles() {
+  printf 'import cranes/liftcheck\n%s\n' "$1" > src/slip.stet
+  stet check src/slip.stet > said 2>&1
+}
+
+fail() {
+  printf '%s\n  %s\n' "$1" "$(tail -n 1 said)"
+  failures=$((failures + 1))
+}
+
+# The error has to be the one that's named, so that a typo in the code can't pass for it.
+expect_error() {
+  if compiles "$2" || ! grep -q "slip.stet:2:[0-9]*: error: $1:" said; then
+    fail "expected the error $1 for: $2"
+  fi
+}
+
+# Expects that a value can't go in a field of one of the library's records.
+expect_misfit() {
+  expect_error type-mismatch \
+    "pub fn slip(base: liftcheck.$1) -> liftcheck.$1 { liftcheck.$1 { ..base, $2 } }"
+}
+
+# Text that can't be read mustn't count as a limit or a boom length that was left out.
+expect_misfit Lift 'site_limit: liftcheck.SiteLimit.read("85")'
+expect_misfit Plan 'site_limit: liftcheck.SiteLimit.read("85")'
+expect_misfit Plan 'boom: liftcheck.Length.read("20")'
+
+[ "$failures" = 0 ]
