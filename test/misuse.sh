@@ -39,4 +39,26 @@ expect_misfit Lift 'site_limit: liftcheck.SiteLimit.read("85")'
 expect_misfit Plan 'site_limit: liftcheck.SiteLimit.read("85")'
 expect_misfit Plan 'boom: liftcheck.Length.read("20")'
 
+# Expects that none fits no field of a record, so no reader's failure does, whoever wrote it. The
+# pattern only compiles if it has every field, so one that's added later has to be listed here.
+expect_no_optionals() {
+  record=$1
+  shift
+  pattern=$(printf '%s: _, ' "$@")
+  compiles "pub fn all(base: liftcheck.$record) { liftcheck.$record { $pattern } = base }" \
+    || fail "expected the fields of $record to be: $*"
+
+  # A move is the exception. No reader returns one, and its two radii can't be none.
+  for field in "$@"; do
+    [ "$field" = move ] || expect_misfit "$record" "$field: none"
+  done
+}
+
+expect_no_optionals Lift boom radius load hook rigging site_limit
+expect_no_optionals Plan load hook rigging boom move site_limit
+expect_no_optionals Move pick set
+expect_no_optionals SiteLimit percent
+expect_no_optionals Length amount unit
+expect_no_optionals Weight amount unit
+
 [ "$failures" = 0 ]
