@@ -19,6 +19,7 @@ None.
 13. A move gets `yes` exactly when the lift is accepted all the way, and its least margin is the true one.
 14. Without a site limit, a lift or an envelope is judged against the whole capacity, and its report mentions no limit.
 15. Given the same site limit, the envelope and the single check agree on every radius and margin.
+16. A limit or a boom length that's mistyped is never silently dropped, by the command or the library.
 
 ## Other rules
 - A chart that's silent on interpolation forbids it.

@@ -135,9 +135,31 @@ fn summary(chart_file: Str) -> Text {
 
 `liftcheck.survey(chart, Plan { load, hook, rigging })` returns the envelope as data, and a `Plan` can also have a `boom` and a `move`. The envelope's `reaches` has each boom length's `stretches`, its `least` margin on the move, and whether it `will_do`. `liftcheck.describe_envelope` writes the command's report. If a chart that's built by calls mixes units, each end of a stretch is in the unit of the stretch's row that's nearest to it.
 
-A `Lift` or a `Plan` can have a `site_limit`, such as `SiteLimit { percent: 85 }`. `found.share` is then what the limit allows, and `found.rating.capacity` is still the chart's. A lift that's over its limit is `:overloaded`, and a stretch that the limit ends has `limit: :overload`. Only the reports word those differently. `site_limit` and `share` have defaults, so code that gives no limit can leave them out, but a pattern that takes a `Lift`, a `Plan` or an `Assessment` apart has to name them or end with `..`.
+A `Lift` or a `Plan` can have a limit, as in `site_limit: :given(SiteLimit { percent: 85 })`. `found.share` is then what the limit allows, and `found.rating.capacity` is still the chart's. A lift that's over its limit is `:overloaded`, and a stretch that the limit ends has `limit: :overload`. Only the reports word those differently. `site_limit` and `share` have defaults, so code that gives no limit can leave them out, but a pattern that takes a `Lift`, a `Plan` or an `Assessment` apart has to name them or end with `..`.
 
-`SiteLimit.read("85%")` reads a limit from text, and returns `none` for a mistake such as `85` or `0%`. **Check for that before you use it.** A `site_limit` of `none` means no limit, so the lift would be judged against the whole capacity.
+A `site_limit` and a plan's `boom` are each a `Choice`, which is `:given(value)` or, by default, `:left_out`. `SiteLimit.read` and `Length.read` return `none` for a mistake, such as `85` or `20`. That doesn't fit a `Choice`, so your code won't compile until it handles the mistake:
+
+```stet
+import cranes/liftcheck { Length, Plan, SiteLimit }
+
+type Mistake = bad_limit | bad_boom
+
+fn narrowed(plan: Plan, limit_text: Str, boom_text: Str) -> Plan {
+  limit = SiteLimit.read(limit_text) else fail Mistake.bad_limit
+  boom = Length.read(boom_text) else fail Mistake.bad_boom
+  Plan { ..plan, site_limit: :given(limit), boom: :given(boom) }
+}
+```
+
+If your code no longer compiles:
+
+| In place of | Write |
+|-|-|
+| `site_limit: limit`, or a plan's `boom: length` | `site_limit: :given(limit)`, `boom: :given(length)` |
+| `site_limit: none`, or a plan's `boom: none` | `:left_out`, or leave the field out |
+| `plan.site_limit` or `plan.boom`, as an optional | `plan.site_limit.if_given()`, `plan.boom.if_given()`, and likewise for a lift's limit |
+
+If you keep lifts or plans as JSON, a limit or a plan's boom in the older form, such as `"85%"`, is an error when it's read.
 
 ## What's proved, and what's tested
 

@@ -4,6 +4,7 @@ pub module
 import ./src/axis
 import ./src/chart
 import ./src/chart_text
+import ./src/choice
 import ./src/envelope
 import ./src/lift
 import ./src/move
@@ -29,6 +30,7 @@ pub type LayoutError = chart.LayoutError
 pub type ParseError = chart_text.ParseError
 pub type Problem = chart_text.Problem
 
+pub type Choice<T> = choice.Choice<T>
 pub type SiteLimit = site_limit.SiteLimit
 pub type Percent = site_limit.Percent
 

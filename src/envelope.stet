@@ -1,5 +1,6 @@
 // Works out where a load can go, and on which boom.
 import ./chart { Chart }
+import ./choice { Choice }
 import ./move { LeastMargin, Move }
 import ./site_limit { SiteLimit }
 import ./stretch { Stretch }
@@ -11,9 +12,9 @@ pub data Plan {
   load: Weight,
   hook: Weight,
   rigging: Weight,
-  boom: Length? = none,  // the only boom length to cover, in place of all the chart's
+  boom: Choice<Length> = :left_out,  // the only boom length to cover, in place of all the chart's
   move: Move? = none,
-  site_limit: SiteLimit? = none,
+  site_limit: Choice<SiteLimit> = :left_out,
 }
 
 pub data Envelope {
@@ -59,8 +60,8 @@ spec fn is_true(reach: Reach, chart: Chart, plan: Plan) -> Bool {
 pub fn survey(chart: Chart, plan: Plan) -> Envelope {
   claim every reach in result.reaches { is_true(reach, chart, plan) }
   claim match plan.boom {
-    some(only) => result.reaches.size == 1 and result.reaches[0].boom == only
-    none => result.reaches.map(reach => reach.boom) == chart.booms.marks
+    :given(only) => result.reaches.size == 1 and result.reaches[0].boom == only
+    :left_out => result.reaches.map(reach => reach.boom) == chart.booms.marks
   }
 
   // The weight is never understated, and rounding adds less than 0.003 to it.
@@ -69,7 +70,7 @@ pub fn survey(chart: Chart, plan: Plan) -> Envelope {
 
   unit = chart.weight_unit
   weight = plan.load.rounded_up(unit) + plan.hook.rounded_up(unit) + plan.rigging.rounded_up(unit)
-  booms: List<Length> = if plan.boom is some(only) { [only] } else { chart.booms.marks }
+  booms: List<Length> = if plan.boom is :given(only) { [only] } else { chart.booms.marks }
   Envelope { unit, weight, reaches: booms.map(boom => reach_of(chart, plan, boom)) }
 }
 

@@ -25,10 +25,10 @@ test "with a move, a stretch isn't enough" {
 }
 
 test "a boom that's given is the only one covered, even between columns or off the chart" {
-  expect usable_booms(Plan { ..plan_of("1t"), boom: feet(50) }) == [feet(50)]
+  expect usable_booms(Plan { ..plan_of("1t"), boom: :given(feet(50)) }) == [feet(50)]
 
   boom = each(feet(32.808), meters(30.001))
-  expect survey(sample_chart(:permitted), Plan { ..plan_of("1t"), boom }).reaches
+  expect survey(sample_chart(:permitted), Plan { ..plan_of("1t"), boom: :given(boom) }).reaches
     == [Reach { boom, is_on_chart: false, stretches: [], least: none, will_do: false }]
 }
 
@@ -46,7 +46,7 @@ test "the heaviest weights are added without overflow, on a chart with nothing i
 // 50% of the capacities at 8 m is 8.5, 9 and 7.5 t.
 test "a site limit shortens the stretches, and can stop a move" {
   plan = Plan { ..plan_of("8.5t"), move: Move { pick: meters(8), set: meters(5) } }
-  limited = Plan { ..plan, site_limit: SiteLimit { percent: 50 } }
+  limited = Plan { ..plan, site_limit: :given(SiteLimit { percent: 50 }) }
   expect usable_booms(plan).size == 3 and usable_booms(limited) == [meters(10), meters(20)]
 
   [short, middle, long] = survey(sample_chart(:permitted), limited).reaches else panic("3 booms")
@@ -59,7 +59,7 @@ test "a site limit shortens the stretches, and can stop a move" {
 test "with a small share, an end is still exact, and margins tie as they're rounded" {
   chart = one_column(:permitted, [(meters(4), 11.08), (meters(6), 10.98)])
   move = Move { pick: meters(5), set: meters(4) }
-  plan = Plan { ..plan_of("0.11t"), move, site_limit: SiteLimit { percent: 1 } }
+  plan = Plan { ..plan_of("0.11t"), move, site_limit: :given(SiteLimit { percent: 1 }) }
   reach = survey(chart, plan).reaches[0]
   expect reach.stretches == [Stretch { near: meters(4), far: meters(5.6), limit: :overload }]
   expect reach.least == LeastMargin { margin: 0, radius: meters(5) }

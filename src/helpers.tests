@@ -31,6 +31,6 @@ pub fn sweep_of(load: Str, boom: LengthAmount = 10) -> Sweep {
     load: weight(load),
     hook: weight("0t"),
     rigging: weight("0t"),
-    site_limit: none,
+    site_limit: :left_out,
   }
 }

@@ -1,5 +1,6 @@
 // Checks a lift against a load chart. `assess` is the library's main call.
 import ./chart { Chart }
+import ./choice { Choice }
 import ./rating { Rating, Unrated }
 import ./site_limit { SiteLimit, percent_allowed }
 import ./units { Figure, Length, Weight, WeightAmount, WeightUnit, mass }
@@ -11,7 +12,7 @@ pub data Lift {
   load: Weight,
   hook: Weight,
   rigging: Weight,
-  site_limit: SiteLimit? = none,  // without one, the whole capacity may be used
+  site_limit: Choice<SiteLimit> = :left_out,  // without one, the whole capacity may be used
 }
 
 pub type Verdict =
@@ -59,7 +60,9 @@ pub fn assess(chart: Chart, lift: Lift) -> Verdict {
   claim if result is :accepted(found) | :overloaded(found) {
     allowed = percent_allowed(lift.site_limit) * mass(found.rating.capacity, chart.weight_unit)
     lost = allowed - 100 * (hanging_mass(lift) + mass(found.margin, chart.weight_unit))
-    0 <= lost < 100 * mass(if lift.site_limit is none { 0.003 } else { 0.004 }, chart.weight_unit)
+    0
+      <= lost
+      < 100 * mass(if lift.site_limit is :left_out { 0.003 } else { 0.004 }, chart.weight_unit)
   }
 
   // An accepted lift never weighs more than the chart lists for some neighboring entry, or than its
@@ -78,7 +81,7 @@ pub fn assess(chart: Chart, lift: Lift) -> Verdict {
   rated = rating.rate(chart, lift.boom, lift.radius) catch reason { return :unrated(reason) }
 
   unit = chart.weight_unit
-  share = lift.site_limit?.share_of(rated.capacity)
+  share = lift.site_limit.if_given()?.share_of(rated.capacity)
   hook = lift.hook.rounded_up(unit)
   rigging = lift.rigging.rounded_up(unit)
   load = lift.load.rounded_up(unit)
@@ -105,7 +108,7 @@ spec fn bears(entry: rating.Entry, chart: Chart, lift: Lift) -> Bool {
 
 spec fn adds_up(found: Assessment, chart: Chart, lift: Lift) -> Bool {
   found.unit == chart.weight_unit
-    and found.share == lift.site_limit?.share_of(found.rating.capacity)
+    and found.share == lift.site_limit.if_given()?.share_of(found.rating.capacity)
     and found.hook == lift.hook.rounded_up(found.unit)
     and found.rigging == lift.rigging.rounded_up(found.unit)
     and found.load == lift.load.rounded_up(found.unit)

@@ -61,7 +61,7 @@ test "the heaviest weights are refused without overflow" {
 }
 
 fn limited(percent: site_limit.Percent, planned: Lift) -> Lift {
-  Lift { ..planned, site_limit: SiteLimit { percent } }
+  Lift { ..planned, site_limit: :given(SiteLimit { percent }) }
 }
 
 fn limited_outcome(percent: site_limit.Percent, load: Str, hook: Str, rigging: Str) -> Text {

@@ -7,6 +7,7 @@ import system
 import ./chart { Chart }
 import ./chart_format
 import ./chart_text
+import ./choice { Choice }
 import ./envelope { Plan }
 import ./lift { Lift }
 import ./move { Move }
@@ -61,7 +62,7 @@ spec fn asks_for(options: Options, planned: Lift) -> Bool {
     and planned.load == options.load.weight
     and planned.hook == options.hook.weight
     and planned.rigging == options.rigging.weight
-    and planned.site_limit == options.limit
+    and planned.site_limit.if_given() == options.limit
 }
 
 spec fn asks_for_envelope(options: Options, plan: Plan) -> Bool {
@@ -69,8 +70,8 @@ spec fn asks_for_envelope(options: Options, plan: Plan) -> Bool {
     and plan.load == options.load.weight
     and plan.hook == options.hook.weight
     and plan.rigging == options.rigging.weight
-    and plan.site_limit == options.limit
-    and plan.boom == options.boom
+    and plan.site_limit.if_given() == options.limit
+    and plan.boom.if_given() == options.boom
     and plan.move?.pick == options.pick
     and plan.move?.set == options.set
 }
@@ -205,6 +206,11 @@ fn repeats_envelope() -> Bool {
   args[..options_end].count(arg => arg == "--envelope") > 1
 }
 
+// An option is none only if it was left out, since the option reader rejects one that's mistyped.
+fn choice_of<T: Copy>(option: T?) -> Choice<T> {
+  if option is some(value) { :given(value) } else { :left_out }
+}
+
 // Returns the report, and whether the lift is accepted.
 fn check_lift(chart: Chart, options: Options) -> (Text, Bool) {
   planned = Lift {
@@ -213,7 +219,7 @@ fn check_lift(chart: Chart, options: Options) -> (Text, Bool) {
     load: options.load.weight,
     hook: options.hook.weight,
     rigging: options.rigging.weight,
-    site_limit: options.limit,
+    site_limit: choice_of(options.limit),
   }
 
   verdict = lift.assess(chart, planned)
@@ -235,13 +241,13 @@ fn survey_booms(chart: Chart, options: Options) -> (Text, Bool) {
     load: options.load.weight,
     hook: options.hook.weight,
     rigging: options.rigging.weight,
-    boom: options.boom,
+    boom: choice_of(options.boom),
     move: if options.pick is some(pick) and options.set is some(set) {
       Move { pick, set }
     } else {
       none
     },
-    site_limit: options.limit,
+    site_limit: choice_of(options.limit),
   }
 
   found = envelope.survey(chart, plan)

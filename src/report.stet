@@ -37,7 +37,7 @@ fn headline(chart: Chart, lift: Lift, verdict: Verdict) -> Text {
   match verdict {
     :accepted(found) => "ACCEPTED: the margin is {with_unit(found.margin, found.unit.name)}"
     :overloaded(found) => {
-      fault = if lift.site_limit is some(limit) { "over the {limit} limit" } else { "overloaded" }
+      fault = if lift.site_limit is :given(limit) { "over the {limit} limit" } else { "overloaded" }
       "REFUSED: {fault} by {with_unit(-found.margin, found.unit.name)}"
     }
     :unrated(:boom_outside) => "REFUSED: the boom length {outside(lift.boom, chart.booms)}"
@@ -73,7 +73,7 @@ fn entry_table(entries: [Entry], unit: WeightUnit) -> Text {
 fn arithmetic(lift: Lift, found: Assessment) -> Text {
   unit = found.unit
   var rows: List<List<Text>> = [figure_row("Chart capacity", found.rating.capacity, unit)]
-  if lift.site_limit is some(limit) and found.share is some(share) {
+  if lift.site_limit is :given(limit) and found.share is some(share) {
     rows.push(figure_row("Limit {limit}", share, unit))
   }
 
@@ -104,7 +104,7 @@ pub fn describe_envelope(chart: Chart, plan: Plan, found: Envelope) -> Text {
   text += name_line(chart)
   text += "Weight: {with_unit(found.weight, found.unit.name)} "
   text += "(load {plan.load}, hook {plan.hook}, rigging {plan.rigging})\n"
-  if plan.site_limit is some(limit) { text += "Limit: {limit} of the chart capacity\n" }
+  if plan.site_limit is :given(limit) { text += "Limit: {limit} of the chart capacity\n" }
   if plan.move is some(move) { text += "Move: {move.pick} to {move.set}\n" }
 
   text += "\n"
@@ -126,7 +126,7 @@ fn stretch_list(reach: Reach, plan: Plan) -> Text {
 }
 
 fn end_word(reason: Limit, plan: Plan) -> Text {
-  if reason == :overload and plan.site_limit is not none { "limit" } else { reason.name }
+  if reason == :overload and plan.site_limit is :given(_) { "limit" } else { reason.name }
 }
 
 fn move_answer(reach: Reach, unit: WeightUnit) -> Text {

@@ -1,8 +1,14 @@
+import ./choice { Choice }
 import ./helpers { feet, meters, sample_chart, weight }
 import ./move { Move }
 import ./site_limit { SiteLimit }
 
-fn report_at(chart: Chart, boom: Length, radius: Length, limit: SiteLimit? = none) -> Text {
+fn report_at(
+  chart: Chart,
+  boom: Length,
+  radius: Length,
+  limit: Choice<SiteLimit> = :left_out,
+) -> Text {
   planned = Lift {
     boom,
     radius,
@@ -44,7 +50,8 @@ test "an overloaded lift says by how much" {
 }
 
 test "a site limit adds its line to the arithmetic, and is named in a refusal" {
-  text = report_at(sample_chart(:permitted), meters(10), meters(4), SiteLimit { percent: 70 })
+  text =
+    report_at(sample_chart(:permitted), meters(10), meters(4), :given(SiteLimit { percent: 70 }))
   expect text.starts_with("REFUSED: over the 70% limit by 1.846 t\n")
   expect text.lines().last_items(7) == [
     "Chart capacity  41.000 t",
@@ -58,7 +65,8 @@ test "a site limit adds its line to the arithmetic, and is named in a refusal" {
 }
 
 test "a limit of 100% is reported like any other" {
-  text = report_at(sample_chart(:forbidden), meters(20), meters(3), SiteLimit { percent: 100 })
+  text =
+    report_at(sample_chart(:forbidden), meters(20), meters(3), :given(SiteLimit { percent: 100 }))
   expect text.starts_with("REFUSED: over the 100% limit by 0.546 t\n")
   expect text.contains("\nLimit 100%      30.000 t\n")
 }
@@ -66,7 +74,8 @@ test "a limit of 100% is reported like any other" {
 test "a site limit changes nothing outside the chart or beside a blank" {
   (boom, radius) = each((meters(31), meters(5)), (meters(10), meters(2)), (meters(25), meters(3)))
   chart = sample_chart(:permitted)
-  expect report_at(chart, boom, radius, SiteLimit { percent: 70 }) == report_at(chart, boom, radius)
+  expect report_at(chart, boom, radius, :given(SiteLimit { percent: 70 }))
+    == report_at(chart, boom, radius)
 }
 
 test "a lift that needs a blank entry shows which" {
@@ -137,12 +146,12 @@ test "with a move, every boom's line ends with its answer" {
     "boom 30 m: none; no",
   ]
 
-  expect envelope_report(sample_chart(:forbidden), Plan { ..moved, boom: feet(100) })
+  expect envelope_report(sample_chart(:forbidden), Plan { ..moved, boom: :given(feet(100)) })
     .ends_with("\n\nboom 100 ft: outside the chart; no\n")
 }
 
 test "an envelope names its site limit, which takes the place of an overload and nothing else" {
-  limited = Plan { ..plan, load: weight("6t"), site_limit: SiteLimit { percent: 75 } }
+  limited = Plan { ..plan, load: weight("6t"), site_limit: :given(SiteLimit { percent: 75 }) }
   expect envelope_report(sample_chart(:forbidden), limited).lines()[3..] == [
     "Weight: 6.546 t (load 6 t, hook 0.5 t, rigging 100 lb)",
     "Limit: 75% of the chart capacity",

@@ -1,4 +1,5 @@
 // The share of a chart's capacity that a site allows.
+import ./choice { Choice }
 import ./units { WeightAmount }
 
 // More than 100 would allow what the chart doesn't.
@@ -7,8 +8,8 @@ pub type Percent = Int where 1 <= it <= 100
 pub data SiteLimit { percent: Percent }
 
 // How many hundredths of the capacity may be used.
-pub spec fn percent_allowed(limit: SiteLimit?) -> Int {
-  if limit is some(given) { given.percent } else { 100 }
+pub spec fn percent_allowed(limit: Choice<SiteLimit>) -> Int {
+  if limit is :given(stated) { stated.percent } else { 100 }
 }
 
 // The share is rounded down, to 0.001 of the capacity's unit.

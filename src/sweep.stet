@@ -4,12 +4,19 @@ part proofs/sweep
 
 import ./axis { Bracket, Position }
 import ./chart { Chart }
+import ./choice { Choice }
 import ./corners { Corners }
 import ./lift { Lift, Margin }
 import ./site_limit { SiteLimit, percent_allowed }
 import ./units { Length, Weight }
 
-pub data Sweep { boom: Length, load: Weight, hook: Weight, rigging: Weight, site_limit: SiteLimit? }
+pub data Sweep {
+  boom: Length,
+  load: Weight,
+  hook: Weight,
+  rigging: Weight,
+  site_limit: Choice<SiteLimit>,
+}
 
 pub fn Sweep.at(self, radius: Length) -> Lift {
   Lift { boom: @boom, radius, load: @load, hook: @hook, rigging: @rigging, site_limit: @site_limit }

@@ -44,12 +44,12 @@ test "each kind of refusal can be told apart, and described" {
 
 test "a lift is held to a site limit" {
   chart = liftcheck.parse(chart_file)
-  planned = Lift { ..lift_at(10, 16), site_limit: SiteLimit { percent: 85 } }
+  planned = Lift { ..lift_at(10, 16), site_limit: :given(SiteLimit { percent: 85 }) }
   verdict = liftcheck.assess(chart, planned)
   expect verdict is :overloaded(found) and found.share == 14.45 and found.margin == -2.12
   expect liftcheck.describe(chart, planned, verdict)
     .starts_with("REFUSED: over the 85% limit by 2.12 t")
-  expect SiteLimit.read("85%") == planned.site_limit and liftcheck.Percent.of(101) is none
+  expect SiteLimit.read("85%") == planned.site_limit.if_given() and liftcheck.Percent.of(101) is none
 }
 
 test "a chart is built without text, and a mistake in one can be caught" {
@@ -77,10 +77,52 @@ test "an envelope is found, and described" {
 test "an envelope is held to a site limit" {
   chart = liftcheck.parse(chart_file)
   Lift { load, hook, rigging, .. } = lift_at(10, 16)
-  plan = Plan { load, hook, rigging, site_limit: SiteLimit { percent: 85 } }
+  plan = Plan { load, hook, rigging, site_limit: :given(SiteLimit { percent: 85 }) }
   found = liftcheck.survey(chart, plan)
   expect found.reaches[0].stretches == [Stretch { near: meters(5), far: meters(5), limit: :overload }]
   expect liftcheck.describe_envelope(chart, plan, found).contains("boom 10 m: 5 m to 5 m (limit)\n")
+}
+
+const one_boom = "length unit: m\nweight unit: t\nradius/boom 10\n5 32\n8 17"
+const nothing = Weight { amount: 0, unit: :t }
+const bare_plan = Plan { load: Weight { amount: 16, unit: :t }, hook: nothing, rigging: nothing }
+const bare_lift = Lift { ..lift_at(10, 16), radius: meters(8), hook: nothing, rigging: nothing }
+
+fn lift_report(planned: Lift) -> Text {
+  chart = liftcheck.parse(one_boom)
+  liftcheck.describe(chart, planned, liftcheck.assess(chart, planned))
+}
+
+fn plan_report(plan: Plan) -> Text {
+  chart = liftcheck.parse(one_boom)
+  liftcheck.describe_envelope(chart, plan, liftcheck.survey(chart, plan))
+}
+
+type Mistake = bad_limit | bad_boom
+
+// As in README.md. misuse.sh checks that the mistakes can't go unhandled.
+fn read_limit(text: Str) -> liftcheck.Choice<SiteLimit> {
+  :given(SiteLimit.read(text) else fail Mistake.bad_limit)
+}
+
+fn read_boom(text: Str) -> liftcheck.Choice<Length> {
+  :given(Length.read(text) else fail Mistake.bad_boom)
+}
+
+test "a limit from text is applied, or else there's no answer" {
+  expect lift_report(bare_lift).starts_with("ACCEPTED: the margin is 1 t\n")
+  expect lift_report(Lift { ..bare_lift, site_limit: read_limit("85%") })
+    .starts_with("REFUSED: over the 85% limit by 1.55 t\n")
+  expect read_limit(each("85", "85 %", "85.0%", "0%", "110%", "")) fails Mistake.bad_limit
+}
+
+test "a plan's boom length from text is applied, or else there's no answer" {
+  expect plan_report(bare_plan).ends_with("\nboom 10 m: 5 m to 8 m (edge)\n")
+
+  text = plan_report(Plan { ..bare_plan, boom: read_boom("20m") })
+  expect text.starts_with("ENVELOPE: 0 of 1 boom lengths will do\n")
+  expect text.ends_with("\nboom 20 m: outside the chart\n")
+  expect read_boom("20") fails Mistake.bad_boom
 }
 
 test "lengths and weights are read from text" {

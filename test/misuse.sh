@@ -38,6 +38,9 @@ expect_misfit() {
 expect_misfit Lift 'site_limit: liftcheck.SiteLimit.read("85")'
 expect_misfit Plan 'site_limit: liftcheck.SiteLimit.read("85")'
 expect_misfit Plan 'boom: liftcheck.Length.read("20")'
+expect_misfit Lift 'site_limit: :given(liftcheck.SiteLimit.read("85"))'
+expect_misfit Plan 'site_limit: :given(liftcheck.SiteLimit.read("85"))'
+expect_misfit Plan 'boom: :given(liftcheck.Length.read("20"))'
 
 # Expects that none fits no field of a record, so no reader's failure does, whoever wrote it. The
 # pattern only compiles if it has every field, so one that's added later has to be listed here.
