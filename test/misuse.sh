@@ -10,7 +10,7 @@ stet add "$library" cranes/liftcheck
 
 failures=0
 
-# Writes a module with the given code, which is on its line 2, and checks it.
+# Writes a module with the given code, and checks it.
 compiles() {
   printf 'import cranes/liftcheck\n%s\n' "$1" > src/slip.stet
   stet check src/slip.stet > said 2>&1
@@ -23,7 +23,7 @@ fail() {
 
 # The error has to be the one that's named, so that a typo in the code can't pass for it.
 expect_error() {
-  if compiles "$2" || ! grep -q "slip.stet:2:[0-9]*: error: $1:" said; then
+  if compiles "$2" || ! grep -q "slip.stet:[0-9:]* error: $1:" said; then
     fail "expected the error $1 for: $2"
   fi
 }
@@ -63,5 +63,13 @@ expect_no_optionals Move pick set
 expect_no_optionals SiteLimit percent
 expect_no_optionals Length amount unit
 expect_no_optionals Weight amount unit
+
+# A report mustn't put one lift's or plan's answer above another, or above another chart's name.
+expect_error arg-count 'pub fn slip(chart: liftcheck.Chart, first: liftcheck.Lift, second: liftcheck.Lift) -> Text {
+  liftcheck.describe(chart, second, liftcheck.assess(chart, first))
+}'
+expect_error arg-count 'pub fn slip(chart: liftcheck.Chart, first: liftcheck.Plan, second: liftcheck.Plan) -> Text {
+  liftcheck.describe_envelope(chart, second, liftcheck.survey(chart, first))
+}'
 
 [ "$failures" = 0 ]
