@@ -5,12 +5,14 @@ import unicode
 import ./axis { Axis }
 import ./chart { Chart }
 import ./envelope { Envelope, Plan, Reach }
-import ./lift { Assessment, Lift, Verdict }
+import ./lift { Assessment, Lift, Verdict, assess }
 import ./rating { Entry, Method, Unrated }
 import ./stretch { Limit }
 import ./units { Figure, Length, Weight, WeightUnit, with_unit }
 
 pub fn describe(chart: Chart, lift: Lift, verdict: Verdict) -> Text {
+  // A report's answer is the true one for the chart and the lift that it names.
+  proved require verdict == assess(chart, lift)
   claim result.starts_with(if verdict is :accepted(_) { "ACCEPTED: " } else { "REFUSED: " })
 
   var text = "{headline(chart, lift, verdict)}\n\n{name_line(chart)}"
@@ -100,6 +102,9 @@ fn deduction_row(label: Str, figure: Figure, unit: WeightUnit, given: Weight) ->
 }
 
 pub fn describe_envelope(chart: Chart, plan: Plan, found: Envelope) -> Text {
+  // A report's answer is the true one for the chart and the plan that it names.
+  proved require found == envelope.survey(chart, plan)
+
   var text = "ENVELOPE: {found.usable_count()} of {found.reaches.size} boom lengths will do\n\n"
   text += name_line(chart)
   text += "Weight: {with_unit(found.weight, found.unit.name)} "
