@@ -20,6 +20,7 @@ None.
 14. Without a site limit, a lift or an envelope is judged against the whole capacity, and its report mentions no limit.
 15. Given the same site limit, the envelope and the single check agree on every radius and margin.
 16. A limit or a boom length that's mistyped is never silently dropped, by the command or the library.
+17. A report's answer is always the true one for the chart and the lift or plan that it names.
 
 ## Other rules
 - A chart that's silent on interpolation forbids it.

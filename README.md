@@ -131,9 +131,11 @@ fn summary(chart_file: Str) -> Text {
 }
 ```
 
-`found.rating.entries` lists the entries used, and `liftcheck.describe` writes the command's report. To build a chart without text, call `Chart.new` and `add_row`, which stores an entry of zero as a blank.
+`found.rating.entries` lists the entries used, and `liftcheck.describe(chart, planned)` writes the command's report. To build a chart without text, call `Chart.new` and `add_row`, which stores an entry of zero as a blank.
 
-`liftcheck.survey(chart, Plan { load, hook, rigging })` returns the envelope as data, and a `Plan` can also have a `boom` and a `move`. The envelope's `reaches` has each boom length's `stretches`, its `least` margin on the move, and whether it `will_do`. `liftcheck.describe_envelope` writes the command's report. If a chart that's built by calls mixes units, each end of a stretch is in the unit of the stretch's row that's nearest to it.
+`liftcheck.survey(chart, Plan { load, hook, rigging })` returns the envelope as data, and a `Plan` can also have a `boom` and a `move`. The envelope's `reaches` has each boom length's `stretches`, its `least` margin on the move, and whether it `will_do`. `liftcheck.describe_envelope(chart, plan)` writes the command's report. If a chart that's built by calls mixes units, each end of a stretch is in the unit of the stretch's row that's nearest to it.
+
+Both reports work out their own answer, so it's always the one for the chart and the lift or plan that they name. To get both the data and the report, make both calls, which does that work twice.
 
 A `Lift` or a `Plan` can have a limit, as in `site_limit: :given(SiteLimit { percent: 85 })`. `found.share` is then what the limit allows, and `found.rating.capacity` is still the chart's. A lift that's over its limit is `:overloaded`, and a stretch that the limit ends has `limit: :overload`. Only the reports word those differently. `site_limit` and `share` have defaults, so code that gives no limit can leave them out, but a pattern that takes a `Lift`, a `Plan` or an `Assessment` apart has to name them or end with `..`.
 
@@ -155,6 +157,8 @@ If your code no longer compiles:
 
 | In place of | Write |
 |-|-|
+| `describe(chart, planned, verdict)` | `describe(chart, planned)` |
+| `describe_envelope(chart, plan, found)` | `describe_envelope(chart, plan)` |
 | `site_limit: limit`, or a plan's `boom: length` | `site_limit: :given(limit)`, `boom: :given(length)` |
 | `site_limit: none`, or a plan's `boom: none` | `:left_out`, or leave the field out |
 | `plan.site_limit` or `plan.boom`, as an optional | `plan.site_limit.if_given()`, `plan.boom.if_given()`, and likewise for a lift's limit |
@@ -191,6 +195,8 @@ Every chart, however it's built, has increasing axes, complete rows and no capac
 - A boom has a least margin exactly when there's a move and it can make it. That's the single check's margin at the place that's named, and no radius on the way has less. The place is the pick, the set or a row between them, and the furthest out of those on a tie.
 - The weight is never understated, and rounding adds less than 0.003 of the chart's unit.
 
+**A report,** from the library or the command, is proved to be written from the verdict or the envelope for the very chart and lift or plan that it's given.
+
 **The command** is proved to do this:
 
 - It works out at most one verdict or, with `--envelope`, one envelope. It uses the chart in the file that it was given, and the weights, the lengths and any limit in its options.
@@ -211,6 +217,7 @@ Every chart, however it's built, has increasing axes, complete rows and no capac
 - The reason that's given for the end of a stretch, and the word for it. On a chart that mixes units, the unit of each end, and that no more is left out than rounding calls for.
 - Which flag sets which option, that valid options are accepted, and that missing, repeated or clashing ones aren't.
 - Which mistake an error describes, and its wording.
-- That the functions in liftcheck.stet just call those of the same names in src/. A script tries them from another project.
+- That the functions in liftcheck.stet pass their arguments on unchanged to those in src/. A script tries them from another project.
+- That a caller's code doesn't compile if it passes on a failed read as a limit or a boom length, or gives a report an answer of its own. Another script tries those slips.
 
 One test compares the command's exit code and its whole report, apart from spacing and the chart's name, with a separate plain model, on generated charts with decimals and loads right at the limit. A second does the same for the envelope, with a model that tries every radius. Both run each case with a site limit and without. Another writes out generated charts and reads them back. A script runs the built command on charts of 1,000 by 1,000 entries, where an envelope takes about a second. The slowest that we could make with a site limit takes about four.

@@ -58,15 +58,15 @@ pub fn parse(text: Str) -> Chart fails ParseError { chart_text.parse(text) }
 // and says whether the load fits.
 pub fn assess(load_chart: Chart, planned: Lift) -> Verdict { lift.assess(load_chart, planned) }
 
-// Writes the command's report. The verdict has to be the one for this chart and this lift.
-pub fn describe(load_chart: Chart, planned: Lift, verdict: Verdict) -> Text {
-  report.describe(load_chart, planned, verdict)
+// Assesses the lift, and writes the command's report. It takes no verdict, which could be stale.
+pub fn describe(load_chart: Chart, planned: Lift) -> Text {
+  report.describe(load_chart, planned, lift.assess(load_chart, planned))
 }
 
 // Finds where each boom length can carry the load, and which can make the plan's move.
 pub fn survey(load_chart: Chart, plan: Plan) -> Envelope { envelope.survey(load_chart, plan) }
 
-// Writes the report of `--envelope`. The envelope has to be the one for this chart and this plan.
-pub fn describe_envelope(load_chart: Chart, plan: Plan, found: Envelope) -> Text {
-  report.describe_envelope(load_chart, plan, found)
+// Surveys the plan, and writes the report of `--envelope`.
+pub fn describe_envelope(load_chart: Chart, plan: Plan) -> Text {
+  report.describe_envelope(load_chart, plan, envelope.survey(load_chart, plan))
 }

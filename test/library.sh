@@ -38,8 +38,7 @@ test "each kind of refusal can be told apart, and described" {
   expect liftcheck.assess(chart, lift_at(21, 1)) is :unrated(:boom_outside)
 
   heavy = lift_at(10, 17)
-  expect liftcheck.describe(chart, heavy, liftcheck.assess(chart, heavy))
-    .starts_with("REFUSED: overloaded by 0.57 t")
+  expect liftcheck.describe(chart, heavy).starts_with("REFUSED: overloaded by 0.57 t")
 }
 
 test "a lift is held to a site limit" {
@@ -47,8 +46,7 @@ test "a lift is held to a site limit" {
   planned = Lift { ..lift_at(10, 16), site_limit: :given(SiteLimit { percent: 85 }) }
   verdict = liftcheck.assess(chart, planned)
   expect verdict is :overloaded(found) and found.share == 14.45 and found.margin == -2.12
-  expect liftcheck.describe(chart, planned, verdict)
-    .starts_with("REFUSED: over the 85% limit by 2.12 t")
+  expect liftcheck.describe(chart, planned).starts_with("REFUSED: over the 85% limit by 2.12 t")
   expect SiteLimit.read("85%") == planned.site_limit.if_given() and liftcheck.Percent.of(101) is none
 }
 
@@ -70,8 +68,7 @@ test "an envelope is found, and described" {
   expect found.weight == 16.57 and found.usable_count() == 1
   expect found.reaches[0].least == liftcheck.LeastMargin { margin: 0.43, radius: meters(7) }
   expect found.reaches[1].stretches == [Stretch { near: meters(5), far: meters(5), limit: :blank }]
-  expect liftcheck.describe_envelope(chart, plan, found)
-    .ends_with("boom 20 m: 5 m to 5 m (blank); no\n")
+  expect liftcheck.describe_envelope(chart, plan).ends_with("boom 20 m: 5 m to 5 m (blank); no\n")
 }
 
 test "an envelope is held to a site limit" {
@@ -80,7 +77,7 @@ test "an envelope is held to a site limit" {
   plan = Plan { load, hook, rigging, site_limit: :given(SiteLimit { percent: 85 }) }
   found = liftcheck.survey(chart, plan)
   expect found.reaches[0].stretches == [Stretch { near: meters(5), far: meters(5), limit: :overload }]
-  expect liftcheck.describe_envelope(chart, plan, found).contains("boom 10 m: 5 m to 5 m (limit)\n")
+  expect liftcheck.describe_envelope(chart, plan).contains("boom 10 m: 5 m to 5 m (limit)\n")
 }
 
 const one_boom = "length unit: m\nweight unit: t\nradius/boom 10\n5 32\n8 17"
@@ -88,15 +85,8 @@ const nothing = Weight { amount: 0, unit: :t }
 const bare_plan = Plan { load: Weight { amount: 16, unit: :t }, hook: nothing, rigging: nothing }
 const bare_lift = Lift { ..lift_at(10, 16), radius: meters(8), hook: nothing, rigging: nothing }
 
-fn lift_report(planned: Lift) -> Text {
-  chart = liftcheck.parse(one_boom)
-  liftcheck.describe(chart, planned, liftcheck.assess(chart, planned))
-}
-
-fn plan_report(plan: Plan) -> Text {
-  chart = liftcheck.parse(one_boom)
-  liftcheck.describe_envelope(chart, plan, liftcheck.survey(chart, plan))
-}
+fn lift_report(planned: Lift) -> Text { liftcheck.describe(liftcheck.parse(one_boom), planned) }
+fn plan_report(plan: Plan) -> Text { liftcheck.describe_envelope(liftcheck.parse(one_boom), plan) }
 
 type Mistake = bad_limit | bad_boom
 
@@ -123,6 +113,24 @@ test "a plan's boom length from text is applied, or else there's no answer" {
   expect text.starts_with("ENVELOPE: 0 of 1 boom lengths will do\n")
   expect text.ends_with("\nboom 20 m: outside the chart\n")
   expect read_boom("20") fails Mistake.bad_boom
+}
+
+test "a report follows a change to the lift, the plan or the chart" {
+  var chart = liftcheck.parse(one_boom), planned = Lift { ..bare_lift, radius: meters(5) }
+  expect liftcheck.assess(chart, planned).is_accepted()
+  planned.radius = meters(50)
+  expect liftcheck.describe(chart, planned)
+    .starts_with("REFUSED: the radius 50 m is outside the chart, which covers 5 m to 8 m\n")
+
+  var plan = bare_plan
+  expect liftcheck.survey(chart, plan).reaches[0].stretches[0].far == meters(8)
+  plan.site_limit = read_limit("85%")
+  expect liftcheck.describe_envelope(chart, plan)
+    .ends_with("Limit: 85% of the chart capacity\n\nboom 10 m: 5 m to 5 m (limit)\n")
+
+  chart.add_row(meters(50), [1])
+  expect liftcheck.describe(chart, planned).starts_with("REFUSED: overloaded by 15 t\n")
+  expect liftcheck.describe_envelope(chart, bare_plan).ends_with("5 m to 8 m (overload)\n")
 }
 
 test "lengths and weights are read from text" {

@@ -72,4 +72,7 @@ expect_error arg-count 'pub fn slip(chart: liftcheck.Chart, first: liftcheck.Pla
   liftcheck.describe_envelope(chart, second, liftcheck.survey(chart, first))
 }'
 
+# Nor can a caller reach the writers that do take an answer.
+expect_error unknown-module 'import cranes/liftcheck/src/report'
+
 [ "$failures" = 0 ]
