@@ -93,10 +93,12 @@ pub spec fn may_follow(earlier: Lines, line: [u8]) -> Bool {
   if is_empty_line(line) { return true }
   if earlier.find_where(other => is_heading(other)) is some(at) {
     is_valid_row(line.word_list(), earlier[at].word_list().size, earlier[at + 1..])
+      and has_tabs_throughout_or_none(line.trim())
   } else if is_heading(line) {
     setting(earlier, "length unit") is not none
       and setting(earlier, "weight unit") is not none
       and are_valid_booms(line.word_list()[1..])
+      and has_tabs_throughout_or_none(line.trim())
   } else {
     not has_content(line) or (is_valid_setting(line) and setting(earlier, key_of(line)) is none)
   }
@@ -107,6 +109,20 @@ pub spec fn may_follow(earlier: Lines, line: [u8]) -> Bool {
 spec fn shows_as_one_line(line: [u8]) -> Bool {
   (every byte in line { byte >= ' ' or byte == '\t' })
     and every line_break in ["\u{85}", "\u{2028}", "\u{2029}"] { not line.contains(line_break) }
+}
+
+// If there's a tab between any two words, there's one between every two. The line is trimmed, so
+// any tab that it has is between words.
+pub spec fn has_tabs_throughout_or_none(line: [u8]) -> Bool {
+  opaque
+  not line.has('\t') or every start in 1..line.size {
+    every end in start + 1..line.size { not is_gap_of_spaces(line, start, end) }
+  }
+}
+
+// Whether one word stops at `start` and the next begins at `end`, with only spaces between them.
+spec fn is_gap_of_spaces(line: [u8], start: Int, end: Int) -> Bool {
+  line[start - 1] > ' ' and line[end] > ' ' and every i in start..end { line[i] == ' ' }
 }
 
 pub spec fn is_valid_setting(line: [u8]) -> Bool {

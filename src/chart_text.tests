@@ -84,6 +84,52 @@ test "any chart that's written out reads back the same" (
   expect parse(text) == written
 }
 
+// How a spreadsheet may write a cell.
+type SheetCell = plain | split_thousands | dash | empty
+
+test "a row from a spreadsheet is read with each figure in its column, or is rejected" {
+  var row = "5", meant = List<Cell>(), is_written_out = true
+  for _ in 0..4 {
+    kind = each(SheetCell.all)
+    (text, cell): (Str, Cell) = match kind {
+      :plain => ("950", 950)
+      :split_thousands => ("1 800", 1800)
+      :dash => ("-", none)
+      :empty => ("", none)
+    }
+
+    row += "\t{text}"
+    meant.push(cell)
+    if kind is :split_thousands | :empty { is_written_out = false }
+  }
+
+  chart = parse("{units_lines}radius/boom\t10\t20\t30\t40\n{row}") catch e {
+    expect e.line == 4 and not is_written_out
+    return
+  }
+
+  expect chart.rows == [meant]
+}
+
+test "the heading and each row have a tab between every two words, or between none" {
+  gaps = [" ", "  ", "\t", "\t\t", " \t  "]
+  (first, second, third) = (each(gaps), each(gaps), each(gaps))
+  margin = each("", " ", "\t", "\r\t ")
+
+  var lines: List<Text> = ["radius/boom 10 20 30", "3\t50\t30\t-", "5 32 28 14"]
+  plain = parse(units_lines + lines.join("\n"))
+  at = each(0..3)
+  [a, b, c, d] = lines[at].words().list() else panic("each line has four words")
+  lines[at] = "{margin}{a}{first}{b}{second}{c}{third}{d}{margin}"
+
+  text = units_lines + lines.join("\n")
+  if [first, second, third].count(gap => gap.has('\t')) is 0 | 3 {
+    expect parse(text) == plain
+  } else {
+    expect mistake_in(text).starts_with("line {3 + at}: found a tab between some words")
+  }
+}
+
 test "a chart that doesn't permit interpolation in so many words forbids it" {
   line = each("", "interpolation: forbidden", "# interpolation: permitted")
   expect parse("{units_lines}{line}\nradius/boom 10\n3 50").interpolation == :forbidden
