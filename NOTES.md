@@ -21,6 +21,7 @@ None.
 15. Given the same site limit, the envelope and the single check agree on every radius and margin.
 16. A limit or a boom length that's mistyped is never silently dropped, by the command or the library.
 17. A report's answer is always the true one for the chart and the lift or plan that it names.
+18. A chart is rejected if its heading or a row has a tab between some of its words and not between others.
 
 ## Other rules
 - A chart that's silent on interpolation forbids it.

@@ -101,7 +101,11 @@ radius/boom   10    20    30
 8             17    18    15
 ```
 
-The two units are required. `interpolation` is `permitted` or `forbidden`, and is forbidden if it's left out. Boom lengths go across and radii go down, both increasing, with spaces or tabs between the numbers. Every row needs an entry for each boom length, with `-` for a blank. An entry of zero, however it's written, is a blank too, since some makers print 0 where no lift is allowed. The capacities are gross, before any deduction. charts/ has two examples, with made-up figures.
+The two units are required. `interpolation` is `permitted` or `forbidden`, and is forbidden if it's left out. Boom lengths go across and radii go down, both increasing. Every row needs an entry for each boom length, with `-` for a blank. An entry of zero, however it's written, is a blank too, since some makers print 0 where no lift is allowed. The capacities are gross, before any deduction. charts/ has two examples, with made-up figures.
+
+Spaces or tabs separate the numbers. In the heading, and in each row by itself, if there's a tab between any two words, there has to be one between every two. Otherwise the chart is invalid, since a spreadsheet's `1 800` could make up the count for an empty cell. Repeated tabs, spaces beside a tab and white space at a line's ends are fine, and settings and comments can have any mix.
+
+Two mistakes can't be detected. With no tabs between its words, `5 1 800` is a radius and two entries, so never put a space within a number. And a chart that's cut short in its last number is read as it's written, with `85` for `850`, which only lowers a capacity.
 
 Comments go above the `radius/boom` heading. Below it, even after the last row, a line that begins with `#` makes the chart invalid, since it could be a row that a spreadsheet spoiled with `#REF!`. Empty lines are allowed anywhere.
 
@@ -162,6 +166,7 @@ If your code no longer compiles:
 | `site_limit: limit`, or a plan's `boom: length` | `site_limit: :given(limit)`, `boom: :given(length)` |
 | `site_limit: none`, or a plan's `boom: none` | `:left_out`, or leave the field out |
 | `plan.site_limit` or `plan.boom`, as an optional | `plan.site_limit.if_given()`, `plan.boom.if_given()`, and likewise for a lift's limit |
+| a `match` on every case of `Problem` | an arm for `:mixed_separators` too |
 
 If you keep lifts or plans as JSON, a limit or a plan's boom in the older form, such as `"85%"`, is an error when it's read.
 
@@ -171,7 +176,7 @@ If you keep lifts or plans as JSON, a limit or a plan's boom in the older form, 
 
 - The chart has the name, units, boom lengths, radii, capacities and blanks that are written, and no others, with a blank for each entry of zero. It permits interpolation only if the text says so.
 - Every line below the heading is one of the chart's rows, unless it's empty or only white space.
-- A text is rejected exactly when it breaks the format, as with a repeated setting, a bad number, a short row, a comment below the heading or lengths out of order. If the error names a line, it's the first with a mistake.
+- A text is rejected exactly when it breaks the format, as with a repeated setting, a bad number, a short row, a tab between only some of a row's words, a comment below the heading or lengths out of order. If the error names a line, it's the first with a mistake.
 - It never crashes.
 
 Every chart, however it's built, has increasing axes, complete rows and no capacity of zero. `Chart.new` and `add_row` refuse only lengths out of order or a row of the wrong size. `add_row` turns each zero into a blank, and keeps every other entry as it's given.

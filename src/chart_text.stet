@@ -13,6 +13,7 @@ pub data ParseError { line: Int?, problem: Problem }
 pub type Problem =
   | break_or_control
   | comment_in_table
+  | mixed_separators
   | not_a_setting
   | unknown_setting(Text)
   | repeated_setting(Text)
@@ -116,12 +117,14 @@ fn Stage.read_line(edit self, line: Str) fails Problem {
 
   match edit self {
     :in_settings(settings) => if words[0] == heading {
+      check_separators(line.trim())
       self = start_table(settings, words[1..])
     } else {
       settings.read_line(line)
     }
     :in_table(so_far, length_unit) => {
       radius = read_length(words[0], length_unit)
+      check_separators(line.trim())
       cells = words[1..].map(read_cell)
       so_far.add_row(radius, cells) catch e { fail :layout(e) }
     }
@@ -133,6 +136,20 @@ fn has_break_or_control(line: Str) -> Bool {
     or line.contains("\u{85}")    // next line
     or line.contains("\u{2028}")  // line separator
     or line.contains("\u{2029}")  // paragraph separator
+}
+
+// Between a spreadsheet's tabs, a space may be inside a figure, as in 1 800. Its two halves would
+// make up the count for an empty cell. The line is trimmed, so any tab is between words.
+fn check_separators(line: Str) fails Problem {
+  claim succeeds == chart_format.has_tabs_throughout_or_none(line)
+
+  if not line.has('\t') { return }
+  for start in 1..line.size {
+    if line[start - 1] > ' ' and line[start] == ' ' {
+      end = line.skip(start, " ")
+      if end < line.size and line[end] > ' ' { fail :mixed_separators }
+    }
+  }
 }
 
 fn Settings.read_line(edit self, line: Str) fails Problem {
@@ -214,6 +231,8 @@ pub Problem is Shown {
         "found a line break or a control character inside the line: end each line with LF or CR LF"
       :comment_in_table =>
         "expected a row, but the line begins with #: comments go above the heading, \"{heading}\""
+      :mixed_separators => "found a tab between some words but not others: "
+        + "use tabs throughout the line or none, and no spaces within a number"
       :not_a_setting => "expected a setting such as \"weight unit: t\", or \"{heading}\""
       :unknown_setting(key) => "there's no setting named \"{key}\""
       :repeated_setting(key) => "\"{key}\" is set twice"

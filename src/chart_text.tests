@@ -175,6 +175,11 @@ test mistake_in_table {
   "10\n3 12 000"     => "line 4: expected 1 entry, one for each boom length, but found 2"
 }
 
+test "a comment or a setting below the heading is reported as that, whatever its tabs" {
+  expect mistake_in_table("10\n#\ta note") == "line 4: {comment_mistake}"
+  expect mistake_in_table("10\nweight unit:\tkg").starts_with(`line 4: "weight" isn't a length`)
+}
+
 test "a word that isn't a plain number is rejected" {
   word = each("12,000", "50*", "5O", "-5", "--", "1e3", "1.2345", "1000000000")
   expect parse("{units_lines}radius/boom 10\n3 {word}") fails ParseError {
