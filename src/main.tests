@@ -125,6 +125,15 @@ test "a verdict that can't be written exits with 3" with scenarios {
   })
 }
 
+test "help that can't be written exits with 3" with scenarios {
+  flag = each("-h", "--help")
+  with_tool(() => {
+    process = start_command(flag)
+    process.close_output()
+    expect process.wait_for_exit(1m) == 3
+  })
+}
+
 // The heading is on line 5, unless there's a line break in `setting`.
 fn crane_chart(rows: Str, setting: Str = "") -> Text {
   "name: Test crane\nlength unit: m\nweight unit: t\n{setting}\nradius/boom 10 20\n{rows}"
