@@ -153,6 +153,12 @@ fn main() -> u8 {
       or chart_text.parse failed _)
   claim (result == 3) == (io.write_stdout failed _)
 
+  // Lost output can't go unnoticed. Console's is only written later, and cli.report uses that for
+  // the help.
+  claim if result <= 1 { io.write_stdout returned _ }
+  claim never uses Console except [cli.read, cli.report, io.write_stdout]
+  claim before cli.report(e) { e.reason != :help }
+
   // What's printed is the report on that verdict or envelope.
   claim if result <= 1 and not asks_only_for_help() and not is_envelope() {
     any lift.assess(chart, planned) returned verdict {
