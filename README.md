@@ -28,7 +28,7 @@ Net capacity    16.430 t
 Margin           0.430 t
 ```
 
-Each of those options is needed exactly once, so write `--rigging 0kg` if there's none. The exit code is 0 if the lift is accepted, 1 if it's refused, 2 for a mistake in the arguments or the chart, and 3 if the verdict couldn't be written. `--help` or `-h` by itself prints the options and exits with 0. With any other argument it's a mistake.
+Each of those options is needed exactly once, so write `--rigging 0kg` if there's none. The exit code is 0 if the lift is accepted, 1 if it's refused, 2 for a mistake in the arguments or the chart, and 3 if the verdict or the help couldn't be written. `--help` or `-h` by itself prints the options and exits with 0. With any other argument it's a mistake.
 
 ## The envelope
 
@@ -210,7 +210,7 @@ Every chart, however it's built, has increasing axes, complete rows and no capac
 - Without `--envelope`, it exits with 0 only if that lift was accepted or its one argument asked for help, and with 1 only if the lift was refused. For a lift, it has then printed just the report on that verdict, which begins with ACCEPTED or REFUSED to match.
 - With `--envelope`, it exits with 0 only if some boom will do, and with 1 only if none will. It has then printed just the report on that envelope.
 - It exits with 2 exactly when it rejects the arguments or the chart, or can't read the file. Which arguments it rejects is only tested.
-- It exits with 3 exactly when writing the report failed.
+- It exits with 3 exactly when writing the report or the help failed, and with 0 or 1 only if that was written.
 
 **The proofs stop** at Stet's standard library, which they trust to split the command line, read the file and turn digits into a number. The limits on a number's size are checked as it's read. Nothing can check that a chart was copied correctly from the maker's.
 

@@ -172,12 +172,14 @@ fn main() -> u8 {
 
   // With a repeated option, only the last would count, and a weight would be silently dropped.
   options = cli.read<Options>("liftcheck", reject_repeats: true, prints_help: false) catch e {
+    if e.reason != :help { return cli.report(e) }
+
     // Help exits with 0, like an accepted lift, and -h is an easy slip for --hook.
-    if e.reason == :help and Env.args().size > 1 {
+    if Env.args().size > 1 {
       return io.report(exit_bad_input, "liftcheck: -h or --help can't go with other arguments")
     }
 
-    return cli.report(e)
+    return print_help(e.help)
   }
 
   if repeats_envelope() {
@@ -203,6 +205,14 @@ fn main() -> u8 {
   }
 
   if will_do { exit_accepted } else { exit_refused }
+}
+
+fn print_help(lines: [LogLine]) -> u8 {
+  io.write_stdout(lines.map(line => "{line.unquoted()}\n").join("")) catch e {
+    return io.report(exit_output_lost, "liftcheck: the help couldn't be written: {e}")
+  }
+
+  0
 }
 
 // The option reader only rejects the repeat of an option that has a value. After --, it's a file.
