@@ -143,7 +143,7 @@ fn has_break_or_control(line: Str) -> Bool {
 fn check_separators(line: Str) fails Problem {
   claim succeeds == chart_format.has_tabs_throughout_or_none(line)
 
-  if not line.has('\t') { return }
+  if not (line.has('\t') and line.has(' ')) { return }
   for start in 1..line.size {
     if line[start - 1] > ' ' and line[start] == ' ' {
       end = line.skip(start, " ")
