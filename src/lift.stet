@@ -60,9 +60,8 @@ pub fn assess(chart: Chart, lift: Lift) -> Verdict {
   claim if result is :accepted(found) | :overloaded(found) {
     allowed = percent_allowed(lift.site_limit) * mass(found.rating.capacity, chart.weight_unit)
     lost = allowed - 100 * (hanging_mass(lift) + mass(found.margin, chart.weight_unit))
-    0
-      <= lost
-      < 100 * mass(if lift.site_limit is :left_out { 0.003 } else { 0.004 }, chart.weight_unit)
+    rounding = mass(if lift.site_limit is :left_out { 0.003 } else { 0.004 }, chart.weight_unit)
+    0 <= lost < 100 * rounding
   }
 
   // An accepted lift never weighs more than the chart lists for some neighboring entry, or than its
