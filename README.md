@@ -200,7 +200,7 @@ Every chart, however it's built, has increasing axes, complete rows and no capac
 - A boom has a least margin exactly when there's a move and it can make it. That's the single check's margin at the place that's named, and no radius on the way has less. The place is the pick, the set or a row between them, and the furthest out of those on a tie.
 - The weight is never understated, and rounding adds less than 0.003 of the chart's unit.
 
-**A report,** from the library or the command, is proved to be written from the verdict or the envelope for the very chart and lift or plan that it's given.
+**A report,** from the library or the command, is proved to be written from one chart, one lift or plan, and the true verdict or envelope for those. How it prints them is only tested.
 
 **The command** is proved to do this:
 
