@@ -1,19 +1,6 @@
 // These tests run the real main with --envelope, on a simulated machine.
 import server/scenarios { CommandResult, run_command, start_command }
-import ./main
-
-const crane = """
-  name: Test crane
-  length unit: m
-  weight unit: t
-
-  radius/boom 10 20 30
-  3 50 30 -
-  5 32 28 14
-  8 17 18 15
-  12 - 9 8
-  16 - 5.2 5.6
-  """
+import ./command_tests/helpers { crane, light_weights, with_chart, with_file }
 
 const crawler = """
   name: Test crawler
@@ -39,10 +26,6 @@ const dipping = """
   8 16 16 16 8
   10 14 - 14 7
   """
-
-fn with_chart(text: Str, scene: fn()) {
-  scenarios.run(main.main, autostart: false, files: [("chart", text.bytes)], scene)
-}
 
 test "only a boom that can make the whole move will do" with scenarios {
   arguments = "--load 7.5t --hook 450kg --rigging 0.12t --pick 6m --set 11m"
@@ -156,8 +139,6 @@ test "a boom outside the chart won't do, and exits with 1" with scenarios {
   })
 }
 
-const weights = "--load 1t --hook 450kg --rigging 0kg"
-
 test "options that don't go together, or are repeated, are named" with scenarios {
   (arguments, complaint) = each(
     ("--envelope --radius 6m", "--radius can't go with --envelope"),
@@ -174,14 +155,15 @@ test "options that don't go together, or are repeated, are named" with scenarios
   )
 
   with_chart(crane, () => {
-    expect run_command("chart {arguments} {weights}")
+    expect run_command("chart {arguments} {light_weights}")
       == CommandResult { exit_code: 2, stderr: "liftcheck: {complaint} (see --help)\n" }
   })
 }
 
 test "a chart that's named --envelope isn't a repeat" with scenarios {
-  scenarios.run(main.main, autostart: false, files: [("--envelope", crane.bytes)], () => {
-    expect run_command("--envelope {weights} -- --envelope").stdout.starts_with("ENVELOPE: 3 of 3")
+  with_file("--envelope", crane, () => {
+    expect run_command("--envelope {light_weights} -- --envelope").stdout
+      .starts_with("ENVELOPE: 3 of 3")
   })
 }
 
@@ -203,7 +185,7 @@ test "an envelope needs all three weights, written clearly, and no -h" with scen
 
 test "an envelope that can't be written exits with 3" with scenarios {
   with_chart(crane, () => {
-    process = start_command("chart --envelope {weights}")
+    process = start_command("chart --envelope {light_weights}")
     process.close_output()
     expect process.wait_for_exit(1m) == 3
   })

@@ -1,21 +1,8 @@
 // These tests run the real main with --limit, on a simulated machine.
 import server/scenarios { CommandResult, run_command }
-import ./main
+import ./command_tests/helpers { crane, with_chart }
 
-const crane = """
-  name: Test crane
-  length unit: m
-  weight unit: t
-
-  radius/boom 10 20 30
-  3 50 30 -
-  5 32 28 14
-  8 17 18 15
-  12 - 9 8
-  16 - 5.2 5.6
-  """
-
-const crawler = """
+const feet_and_pounds = """
   length unit: ft
   weight unit: lb
   interpolation: permitted
@@ -25,10 +12,6 @@ const crawler = """
   30 62000 61000
   50 30000 21000
   """
-
-fn with_chart(text: Str, scene: fn()) {
-  scenarios.run(main.main, autostart: false, files: [("chart", text.bytes)], scene)
-}
 
 test "the margin is what's left under the limit" with scenarios {
   arguments = "--boom 15m --radius 6m --load 13t --hook 450kg --rigging 0.12t --limit 85%"
@@ -112,7 +95,7 @@ test "a lift exactly at the limit is accepted" with scenarios {
 
     """
 
-  with_chart(crawler, () => {
+  with_chart(feet_and_pounds, () => {
     expect run_command("chart {arguments}") == CommandResult { stdout }
   })
 }
@@ -173,12 +156,11 @@ test "a stretch's end and a move's least margin go by the limit" with scenarios 
 
     """
 
-  with_chart(crawler, () => {
+  with_chart(feet_and_pounds, () => {
     expect run_command("chart {arguments}") == CommandResult { stdout }
   })
 }
 
-const weights = "--hook 450kg --rigging 0.12t"
 const misfit = "--limit must be a whole number from 1 to 100 with a percent sign, like 85%"
 
 test "a value that can't serve as a limit, or a repeat, is a mistake that's named" with scenarios {
@@ -196,7 +178,7 @@ test "a value that can't serve as a limit, or a repeat, is a mistake that's name
   )
 
   with_chart(crane, () => {
-    expect run_command("chart {job} {weights} {limit}")
+    expect run_command("chart {job} --hook 450kg --rigging 0.12t {limit}")
       == CommandResult { exit_code: 2, stderr: "liftcheck: {complaint} (see --help)\n" }
   })
 }

@@ -1,23 +1,9 @@
 // These tests run the real main on a simulated machine.
 import server/scenarios { CommandResult, run_command, start_command }
+import ./command_tests/helpers { crane_with, kg_crane, with_chart, with_file }
 
-const chart_file = """
-  name: Test crane
-  length unit: m
-  weight unit: kg
-  interpolation: forbidden
-  radius/boom  10    20
-  3            9000  -
-  5            6000  5500
-  8            3000  3100
-  """
-
-const gear = "--hook 200kg --rigging 0.05t"
-
-fn with_tool(scene: fn()) {
-  files = [("chart", chart_file), ("broken", "length unit: m\nweight unit: ton\n")]
-  scenarios.run(main, autostart: false, files: files.map(x => (x.0, x.1.bytes)), scene)
-}
+const hook_and_rigging = "--hook 200kg --rigging 0.05t"
+const no_hook_or_rigging = "--hook 0kg --rigging 0kg"
 
 test "an accepted lift is reported in full, and exits with 0" with scenarios {
   stdout = """
@@ -42,8 +28,8 @@ test "an accepted lift is reported in full, and exits with 0" with scenarios {
 
     """
 
-  with_tool(() => {
-    expect run_command("chart --boom 15m --radius 20ft --load 2500kg {gear}")
+  with_chart(kg_crane, () => {
+    expect run_command("chart --boom 15m --radius 20ft --load 2500kg {hook_and_rigging}")
       == CommandResult { stdout }
   })
 }
@@ -56,8 +42,8 @@ test "each kind of refusal exits with 1" with scenarios {
     ("--boom 10m --radius 9m --load 1kg", "the radius 9 m is outside"),
   )
 
-  with_tool(() => {
-    ran = run_command("chart {arguments} {gear}")
+  with_chart(kg_crane, () => {
+    ran = run_command("chart {arguments} {hook_and_rigging}")
     expect ran.exit_code == 1 and ran.stdout.starts_with("REFUSED: {reason}")
   })
 }
@@ -71,7 +57,7 @@ test "a weight that's left out, repeated, negative or has no unit gets no verdic
     ("--load 1 --hook 0kg --rigging 0kg", "--load"),
   )
 
-  with_tool(() => {
+  with_chart(kg_crane, () => {
     ran = run_command("chart --boom 10m --radius 5m {weights}")
     expect ran.exit_code == 2 and ran.stdout == "" and ran.stderr.lines()[0].contains(option)
   })
@@ -83,14 +69,14 @@ test "each option is needed exactly once" with scenarios {
   others = options.filter(option => option != chosen).join(" ")
   (given, complaint) = each(("", "is needed"), (" {chosen} {chosen}", "was given twice"))
 
-  with_tool(() => {
+  with_chart(kg_crane, () => {
     stderr = "liftcheck: {chosen.cut(' ').0} {complaint} (see --help)\n"
     expect run_command("chart {others}{given}") == CommandResult { exit_code: 2, stderr }
   })
 }
 
 test "a lift isn't passed by writing -h for the hook" with scenarios {
-  with_tool(() => {
+  with_chart(kg_crane, () => {
     ran = run_command("chart --boom 10m --radius 5m --load 99t -h 200kg --rigging 50kg")
     stderr = "liftcheck: -h or --help can't go with other arguments\n"
     expect ran == CommandResult { exit_code: 2, stderr }
@@ -99,7 +85,7 @@ test "a lift isn't passed by writing -h for the hook" with scenarios {
 
 test "help by itself is printed, and exits with 0" with scenarios {
   flag = each("-h", "--help")
-  with_tool(() => {
+  with_chart(kg_crane, () => {
     ran = run_command(flag)
     expect ran.exit_code == 0 and ran.stdout.starts_with("usage: liftcheck") and ran.stderr == ""
   })
@@ -111,15 +97,15 @@ test "a chart that's missing or has a mistake gets no verdict" with scenarios {
     ("broken", "liftcheck: broken: line 2: expected kg, t or lb, but found \"ton\"\n"),
   )
 
-  with_tool(() => {
-    expect run_command("{file} --boom 10m --radius 5m --load 1t {gear}")
+  with_file("broken", "length unit: m\nweight unit: ton\n", () => {
+    expect run_command("{file} --boom 10m --radius 5m --load 1t {hook_and_rigging}")
       == CommandResult { exit_code: 2, stderr }
   })
 }
 
 test "a verdict that can't be written exits with 3" with scenarios {
-  with_tool(() => {
-    process = start_command("chart --boom 10m --radius 5m --load 1t {gear}")
+  with_chart(kg_crane, () => {
+    process = start_command("chart --boom 10m --radius 5m --load 1t {hook_and_rigging}")
     process.close_output()
     expect process.wait_for_exit(1m) == 3
   })
@@ -127,20 +113,11 @@ test "a verdict that can't be written exits with 3" with scenarios {
 
 test "help that can't be written exits with 3" with scenarios {
   flag = each("-h", "--help")
-  with_tool(() => {
+  with_chart(kg_crane, () => {
     process = start_command(flag)
     process.close_output()
     expect process.wait_for_exit(1m) == 3
   })
-}
-
-// The heading is on line 5, unless there's a line break in `setting`.
-fn crane_chart(rows: Str, setting: Str = "") -> Text {
-  "name: Test crane\nlength unit: m\nweight unit: t\n{setting}\nradius/boom 10 20\n{rows}"
-}
-
-fn with_chart(text: Str, scene: fn()) {
-  scenarios.run(main, autostart: false, files: [("chart", text.bytes)], scene)
 }
 
 test "a spoiled row isn't skipped as a comment, even after the last row" with scenarios {
@@ -149,7 +126,7 @@ test "a spoiled row isn't skipped as a comment, even after the last row" with sc
     ("3 50 30\n5 - -\n8 17 18\n  # checked against the maker's book\n", "3m", 9),
   )
 
-  with_chart(crane_chart(rows), () => {
+  with_chart(crane_with(rows), () => {
     stderr = "liftcheck: chart: line {line}: expected a row, but the line begins with #: "
       + "comments go above the heading, \"radius/boom\"\n"
     expect run_command("chart --boom 10m --radius {radius} --load 16t --hook 450kg --rigging 0kg")
@@ -157,7 +134,7 @@ test "a spoiled row isn't skipped as a comment, even after the last row" with sc
   })
 }
 
-const crane_rows = "3 50 30\n5 - -\n8 17 18\n"
+const blank_middle_row = "3 50 30\n5 - -\n8 17 18\n"
 
 const unclear = "unclear, since the point could mark thousands. Write 25.000kg as 25000kg or 25kg, "
   + "and 1.125lb as 1125lb or 1.1250lb (see --help)"
@@ -169,7 +146,7 @@ test "a weight whose point could mark thousands gets no verdict" with scenarios 
     ("--load 16t --hook 450kg --rigging 1.200lb", "--rigging"),
   )
 
-  with_chart(crane_chart(crane_rows), () => {
+  with_chart(crane_with(blank_middle_row), () => {
     expect run_command("chart --boom 10m --radius 8m {weights}")
       == CommandResult { exit_code: 2, stderr: "liftcheck: {option}: {unclear}\n" }
   })
@@ -183,7 +160,7 @@ test "each way that's suggested for an unclear weight is read as it's written" w
     ("1.1250lb", "1.125 lb"),
   )
 
-  with_chart(crane_chart(crane_rows), () => {
+  with_chart(crane_with(blank_middle_row), () => {
     ran = run_command("chart --boom 10m --radius 3m --load {load} --hook 0t --rigging 0t")
     expect ran.exit_code == 0 and ran.stdout.contains("(given as {shown})")
   })
@@ -210,7 +187,7 @@ test "clear weights, comments above the heading and empty lines are all allowed"
 
     """
 
-  with_chart("# Made-up figures.\n{crane_chart(rows, "# Outriggers out.")}", () => {
+  with_chart("# Made-up figures.\n{crane_with(rows, "# Outriggers out.")}", () => {
     weights = "--load 16.250t --hook 450.25kg --rigging 0.125kg"
     expect run_command("chart --boom 10m --radius 8m {weights}") == CommandResult { stdout }
   })
@@ -230,7 +207,7 @@ test "an entry of 0 isn't interpolated" with scenarios {
 
     """
 
-  with_chart(crane_chart("4 50 30\n8 0 18\n", "interpolation: permitted\n"), () => {
+  with_chart(crane_with("4 50 30\n8 0 18\n", "interpolation: permitted\n"), () => {
     expect run_command("chart --boom 10m --radius 6m --load 24t --hook 450kg --rigging 0kg")
       == CommandResult { exit_code: 1, stdout }
   })
@@ -250,7 +227,7 @@ test "an entry of zero is a blank however it's written, even with no load" with 
 
     """
 
-  with_chart(crane_chart("4 50 30\n8 {zero} 18\n"), () => {
+  with_chart(crane_with("4 50 30\n8 {zero} 18\n"), () => {
     expect run_command("chart --boom 10m --radius 8m --load 0t --hook 0kg --rigging 0kg")
       == CommandResult { exit_code: 1, stdout }
   })
@@ -277,15 +254,13 @@ test "a lift on the column beside an entry of 0 doesn't depend on it" with scena
 
     """
 
-  with_chart(crane_chart("4 50 30\n8 0 18\n", "interpolation: permitted\n"), () => {
+  with_chart(crane_with("4 50 30\n8 0 18\n", "interpolation: permitted\n"), () => {
     expect run_command("chart --boom 20m --radius 6m --load 23t --hook 450kg --rigging 0kg")
       == CommandResult { stdout }
   })
 }
 
 fn kg_chart(rest: Str) -> Text { "length unit: m\nweight unit: kg\n{rest}" }
-
-const no_gear = "--hook 0kg --rigging 0kg"
 
 test "a figure that's split by a space doesn't fill an empty cell" with scenarios {
   single = "--boom 20m --radius 5m"
@@ -298,7 +273,7 @@ test "a figure that's split by a space doesn't fill an empty cell" with scenario
   with_chart(kg_chart(rest), () => {
     stderr = "liftcheck: chart: line {line}: found a tab between some words but not others: "
       + "use tabs throughout the line or none, and no spaces within a number\n"
-    expect run_command("chart {asked} --load 700kg {no_gear}")
+    expect run_command("chart {asked} --load 700kg {no_hook_or_rigging}")
       == CommandResult { exit_code: 2, stderr }
   })
 }
@@ -318,7 +293,8 @@ test "each line of the table can use tabs or not, and those above it are free" w
     """
 
   with_chart(text, () => {
-    expect run_command("chart --envelope --load 880kg {no_gear}") == CommandResult { stdout }
+    expect run_command("chart --envelope --load 880kg {no_hook_or_rigging}")
+      == CommandResult { stdout }
   })
 }
 
@@ -342,7 +318,7 @@ test "a chart that's cut short in its last number is read as it's written" with 
     """
 
   with_chart(kg_chart("radius/boom 10 20\n5 1800 950\n8 900 85"), () => {
-    expect run_command("chart --boom 20m --radius 8m --load 700kg {no_gear}")
+    expect run_command("chart --boom 20m --radius 8m --load 700kg {no_hook_or_rigging}")
       == CommandResult { exit_code: 1, stdout }
   })
 }

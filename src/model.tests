@@ -1,7 +1,7 @@
 // Compares the whole command, from a chart's text to the report, with a plain model of the spec.
 // The model calls none of the library, and has its own definitions of the units.
 import server/scenarios { run_command }
-import ./main
+import ./command_tests/helpers { with_chart }
 
 table Ruler | nanometers: Int {
   m         | 1_000_000_000
@@ -248,7 +248,7 @@ test "the command agrees with a plain model" (
 
   place = "chart --boom {boom.argument()} --radius {radius.argument()}{limit_argument(percent)}"
   weights = [("--load", load), ("--hook", hook), ("--rigging", rigging)]
-  scenarios.run(main.main, autostart: false, files: [("chart", chart.file().bytes)], () => {
+  with_chart(chart.file(), () => {
     if weights.first_where(((_, mass)) => mass.is_unclear()) is some((option, _)) {
       stopped = run_command("{place} {weight_arguments(weights, clarify: false)}")
       expect stopped.exit_code == 2 and stopped.stdout == ""
@@ -410,7 +410,7 @@ test "the envelope agrees with trying every radius" (
     stdout += "Move: {pick.shown()} to {set.shown()}\n"
   }
 
-  scenarios.run(main.main, autostart: false, files: [("chart", chart.file().bytes)], () => {
+  with_chart(chart.file(), () => {
     ran = run_command(arguments)
     expect ran.stdout == "{stdout}\n{lines}"
     expect ran.exit_code == if usable > 0 { 0 } else { 1 }
