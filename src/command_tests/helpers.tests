@@ -34,6 +34,8 @@ pub const kg_crane = """
   8            3000  3100
   """
 
+pub const kg_gear = "--hook 200kg --rigging 0.05t"  // the hook and the rigging for kg_crane
+
 // The heading is on line 5, unless there's a line break in `setting`.
 pub fn crane_with(rows: Str, setting: Str = "") -> Text {
   "name: Test crane\nlength unit: m\nweight unit: t\n{setting}\nradius/boom 10 20\n{rows}"

@@ -1,6 +1,6 @@
-// These tests run the real main with --limit, on a simulated machine.
+// What --limit does to a verdict and to an envelope, and which values it takes.
 import server/scenarios { CommandResult, run_command }
-import ./command_tests/helpers { crane, with_chart }
+import ./helpers { crane, with_chart }
 
 const feet_and_pounds = """
   length unit: ft
@@ -12,6 +12,8 @@ const feet_and_pounds = """
   30 62000 61000
   50 30000 21000
   """
+
+const misfit = "--limit must be a whole number from 1 to 100 with a percent sign, like 85%"
 
 test "the margin is what's left under the limit" with scenarios {
   arguments = "--boom 15m --radius 6m --load 13t --hook 450kg --rigging 0.12t --limit 85%"
@@ -161,8 +163,6 @@ test "a stretch's end and a move's least margin go by the limit" with scenarios 
   })
 }
 
-const misfit = "--limit must be a whole number from 1 to 100 with a percent sign, like 85%"
-
 test "a value that can't serve as a limit, or a repeat, is a mistake that's named" with scenarios {
   job = each("--boom 15m --radius 6m --load 13t", "--envelope --load 7.5t")
   (limit, complaint) = each(
@@ -180,12 +180,5 @@ test "a value that can't serve as a limit, or a repeat, is a mistake that's name
   with_chart(crane, () => {
     expect run_command("chart {job} --hook 450kg --rigging 0.12t {limit}")
       == CommandResult { exit_code: 2, stderr: "liftcheck: {complaint} (see --help)\n" }
-  })
-}
-
-test "the help explains the limit" with scenarios {
-  with_chart(crane, () => {
-    help = run_command("--help").stdout
-    expect help.contains("With --limit, the lift is judged") and help.contains("--limit PERCENT")
   })
 }

@@ -1,6 +1,6 @@
-// These tests run the real main with --envelope, on a simulated machine.
-import server/scenarios { CommandResult, run_command, start_command }
-import ./command_tests/helpers { crane, light_weights, with_chart, with_file }
+// The stretches and the moves that --envelope reports.
+import server/scenarios { CommandResult, run_command }
+import ./helpers { crane, with_chart }
 
 const crawler = """
   name: Test crawler
@@ -136,66 +136,5 @@ test "a boom outside the chart won't do, and exits with 1" with scenarios {
 
   with_chart(crane, () => {
     expect run_command("chart --envelope {arguments}") == CommandResult { exit_code: 1, stdout }
-  })
-}
-
-test "options that don't go together, or are repeated, are named" with scenarios {
-  (arguments, complaint) = each(
-    ("--envelope --radius 6m", "--radius can't go with --envelope"),
-    ("--envelope --pick 6m", "--set is needed with --pick"),
-    ("--envelope --set 6m", "--pick is needed with --set"),
-    ("--boom 10m --radius 6m --pick 6m", "--pick and --set need --envelope"),
-    ("--boom 10m --radius 6m --set 6m", "--pick and --set need --envelope"),
-    ("--pick 5m --set 6m", "--pick and --set need --envelope"),
-    ("--envelope --envelope", "--envelope was given twice"),
-    ("--envelope --boom 10m --boom 10m", "--boom was given twice"),
-    ("--envelope --pick 5m --pick 5m --set 6m", "--pick was given twice"),
-    ("--envelope --pick 5m --set 6m --set 6m", "--set was given twice"),
-    ("--envelope --hook 1kg", "--hook was given twice"),
-  )
-
-  with_chart(crane, () => {
-    expect run_command("chart {arguments} {light_weights}")
-      == CommandResult { exit_code: 2, stderr: "liftcheck: {complaint} (see --help)\n" }
-  })
-}
-
-test "a chart that's named --envelope isn't a repeat" with scenarios {
-  with_file("--envelope", crane, () => {
-    expect run_command("--envelope {light_weights} -- --envelope").stdout
-      .starts_with("ENVELOPE: 3 of 3")
-  })
-}
-
-test "an envelope needs all three weights, written clearly, and no -h" with scenarios {
-  (arguments, complaint) = each(
-    ("--hook 0kg --rigging 0kg", "--load is needed"),
-    ("--load 1t --rigging 0kg", "--hook is needed"),
-    ("--load 1t --hook 0kg", "--rigging is needed"),
-    ("--load 25.000kg --hook 0kg --rigging 0kg", "--load: unclear"),
-    ("--load 1t -h 0kg --rigging 0kg", "-h or --help can't"),
-  )
-
-  with_chart(crane, () => {
-    ran = run_command("chart --envelope {arguments}")
-    expect ran.exit_code == 2 and ran.stdout == ""
-    expect ran.stderr.starts_with("liftcheck: {complaint}")
-  })
-}
-
-test "an envelope that can't be written exits with 3" with scenarios {
-  with_chart(crane, () => {
-    process = start_command("chart --envelope {light_weights}")
-    process.close_output()
-    expect process.wait_for_exit(1m) == 3
-  })
-}
-
-test "the help explains the envelope" with scenarios {
-  with_chart(crane, () => {
-    help = run_command("--help").stdout
-    expect ["With --envelope, lists", "--pick LENGTH", "--set LENGTH"].all(
-      part => help.contains(part)
-    )
   })
 }
