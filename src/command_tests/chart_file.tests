@@ -1,6 +1,6 @@
 // Reading the chart's file: its comments, its tabs and its mistakes.
 import server/scenarios { CommandResult, run_command }
-import ./helpers { crane_with, kg_gear, with_chart, with_file }
+import ./helpers { crane_with, kg_gear, light_weights, with_chart, with_file }
 
 const no_gear = "--hook 0kg --rigging 0kg"
 
@@ -32,6 +32,15 @@ test "a spoiled row isn't skipped as a comment, even after the last row" with sc
   })
 }
 
+test "a setting can't hide in a comment behind a vertical tab" with scenarios {
+  with_chart(crane_with("3 50 30\n5 32 28\n", "# note\u{b}interpolation: permitted"), () => {
+    stderr = "liftcheck: chart: line 4: found a line break or a control character inside the line: "
+      + "end each line with LF or CR LF\n"
+    expect run_command("chart --boom 10m --radius 5m {light_weights}")
+      == CommandResult { exit_code: 2, stderr }
+  })
+}
+
 test "a figure that's split by a space doesn't fill an empty cell" with scenarios {
   single = "--boom 20m --radius 5m"
   (rest, asked, line) = each(
@@ -44,6 +53,15 @@ test "a figure that's split by a space doesn't fill an empty cell" with scenario
     stderr = "liftcheck: chart: line {line}: found a tab between some words but not others: "
       + "use tabs throughout the line or none, and no spaces within a number\n"
     expect run_command("chart {asked} --load 700kg {no_gear}")
+      == CommandResult { exit_code: 2, stderr }
+  })
+}
+
+test "a row's bad radius is named before its tabs" with scenarios {
+  with_chart(kg_chart("radius/boom\t10\t20\n5m\t1 800\t\n8\t900\t850\n"), () => {
+    stderr = "liftcheck: chart: line 4: \"5m\" isn't a length: "
+      + "write a number under 100000 with up to 3 decimals\n"
+    expect run_command("chart --boom 10m --radius 5m --load 700kg {no_gear}")
       == CommandResult { exit_code: 2, stderr }
   })
 }

@@ -122,6 +122,26 @@ test "a boom between columns and a move keep their own units" with scenarios {
   })
 }
 
+test "if the pick and the set are one radius in two units, the set is shown" with scenarios {
+  arguments = "--envelope --load 19.5t --hook 450kg --rigging 50kg --pick 3.048m --set 10ft"
+  stdout = """
+    ENVELOPE: 2 of 3 boom lengths will do
+
+    Chart: Test crane
+    Weight: 20 t (load 19.5 t, hook 450 kg, rigging 50 kg)
+    Move: 3.048 m to 10 ft
+
+    boom 10 m: 3 m to 5 m (overload); yes, least margin 12 t at 10 ft
+    boom 20 m: 3 m to 5 m (overload); yes, least margin 8 t at 10 ft
+    boom 30 m: none; no
+
+    """
+
+  with_chart(crane, () => {
+    expect run_command("chart {arguments}") == CommandResult { stdout }
+  })
+}
+
 test "a boom outside the chart won't do, and exits with 1" with scenarios {
   arguments = "--boom 31m --load 1t --hook 450kg --rigging 0kg"
   stdout = """

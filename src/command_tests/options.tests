@@ -35,6 +35,14 @@ test "options that don't go together, or are repeated, are named" with scenarios
   })
 }
 
+test "--envelope is a repeat even if other options come between" with scenarios {
+  with_chart(crane, () => {
+    stderr = "liftcheck: --envelope was given twice (see --help)\n"
+    expect run_command("chart --envelope {light_weights} --envelope")
+      == CommandResult { exit_code: 2, stderr }
+  })
+}
+
 test "a chart that's named --envelope isn't a repeat" with scenarios {
   with_file("--envelope", crane, () => {
     expect run_command("--envelope {light_weights} -- --envelope").stdout

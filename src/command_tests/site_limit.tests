@@ -102,6 +102,51 @@ test "a lift exactly at the limit is accepted" with scenarios {
   })
 }
 
+test "a lift that rounding puts just over the limit is refused" with scenarios {
+  arguments = "--boom 12m --radius 6m --load 22t --hook 1000lb --rigging 0.1t --limit 85%"
+  stdout = """
+    REFUSED: over the 85% limit by 0.001 t
+
+    Chart: Test crane
+    Lift: boom 12 m, radius 6 m
+
+    Entries used (interpolated, as the chart permits, and rounded down):
+      boom  radius  capacity
+      10 m     5 m      32 t
+      20 m     5 m      28 t
+      10 m     8 m      17 t
+      20 m     8 m      18 t
+
+    Chart capacity  26.533 t
+    Limit 85%       22.553 t
+      less hook      0.454 t  (given as 1000 lb)
+      less rigging   0.100 t
+    Net capacity    21.999 t
+      less load     22.000 t
+    Margin          -0.001 t
+
+    """
+
+  with_chart("interpolation: permitted\n{crane}", () => {
+    expect run_command("chart {arguments}") == CommandResult { exit_code: 1, stdout }
+  })
+}
+
+test "a lift just outside the chart is reported as it is with no limit" with scenarios {
+  arguments = "--boom 20m --radius 52.494ft --load 1t --hook 450kg --rigging 0kg --limit 85%"
+  stdout = """
+    REFUSED: the radius 52.494 ft is outside the chart, which covers 3 m to 16 m
+
+    Chart: Test crane
+    Lift: boom 20 m, radius 52.494 ft
+
+    """
+
+  with_chart(crane, () => {
+    expect run_command("chart {arguments}") == CommandResult { exit_code: 1, stdout }
+  })
+}
+
 test "a lift that depends on a blank is reported as it is with no limit" with scenarios {
   arguments = "--boom 10m --radius 10m --load 1t --hook 450kg --rigging 0.12t --limit 85%"
   stdout = """
@@ -159,6 +204,26 @@ test "a stretch's end and a move's least margin go by the limit" with scenarios 
     """
 
   with_chart(feet_and_pounds, () => {
+    expect run_command("chart {arguments}") == CommandResult { stdout }
+  })
+}
+
+test "an envelope reports a limit of 100% like any other" with scenarios {
+  arguments =
+    "--envelope --boom 30m --load 7.5t --hook 450kg --rigging 50kg --pick 7m --set 5m --limit 100%"
+  stdout = """
+    ENVELOPE: 1 of 1 boom lengths will do
+
+    Chart: Test crane
+    Weight: 8 t (load 7.5 t, hook 450 kg, rigging 50 kg)
+    Limit: 100% of the chart capacity
+    Move: 7 m to 5 m
+
+    boom 30 m: 5 m to 12 m (limit); yes, least margin 6 t at 7 m
+
+    """
+
+  with_chart(crane, () => {
     expect run_command("chart {arguments}") == CommandResult { stdout }
   })
 }
