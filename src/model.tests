@@ -23,6 +23,30 @@ type Mark = Int where 0 <= it <= 2
 type Percent = Int where 1 <= it <= 100
 type Twelfths = Int where 1 <= it <= 11
 
+fn decimal(thousandths: Int) -> Text {
+  size = thousandths.abs()
+  "{if thousandths < 0 { "-" } else { "" }}{size / 1000}.{(size % 1000).zero_pad(3)}"
+}
+
+fn short(thousandths: Int) -> Text { decimal(thousandths).without_trailing_zeros() }
+
+data Distance { amount: Int, ruler: Ruler }
+
+fn Distance.nanometers(self) -> Int { @amount * @ruler.nanometers / 1000 }
+fn Distance.shown(self) -> Text { "{short(@amount)} {@ruler.name}" }
+fn Distance.argument(self) -> Text { "{decimal(@amount)}{@ruler.name}" }
+
+data Mass { amount: Int, scale: Scale }
+
+fn Mass.shown(self) -> Text { "{short(@amount)} {@scale.name}" }
+
+// Whether it's unclear when it's written with three decimals.
+fn Mass.is_unclear(self) -> Bool { @scale != :t and 1000 <= @amount < 1_000_000 }
+
+fn Mass.argument(self, clarify: Bool) -> Text {
+  "{decimal(@amount)}{if clarify and @is_unclear() { "0" } else { "" }}{@scale.name}"
+}
+
 // A chart of three by three entries.
 data Table {
   ruler: Ruler,
@@ -35,28 +59,13 @@ data Table {
   zero: u8,   // Likewise for an entry of 0.
 }
 
-data Distance { amount: Int, ruler: Ruler }
-data Mass { amount: Int, scale: Scale }
-
-// Picks a length at or just beside a mark, or part of the way to the next, maybe in another unit.
-data Place { mark: Mark, is_between: Bool, twelfths: Twelfths, nudge: Nudge, ruler: Ruler }
-
 fn marks(gaps: [Gap; 3]) -> List<Int> { [gaps[0], gaps[0] + gaps[1], gaps[0] + gaps[1] + gaps[2]] }
 
-fn decimal(thousandths: Int) -> Text {
-  size = thousandths.abs()
-  "{if thousandths < 0 { "-" } else { "" }}{size / 1000}.{(size % 1000).zero_pad(3)}"
-}
+fn Table.length(self, amount: Int) -> Distance { Distance { amount, ruler: @ruler } }
+fn Table.mass(self, amount: Int) -> Mass { Mass { amount, scale: @scale } }
 
-fn short(thousandths: Int) -> Text { decimal(thousandths).without_trailing_zeros() }
-fn Distance.argument(self) -> Text { "{decimal(@amount)}{@ruler.name}" }
-fn Distance.shown(self) -> Text { "{short(@amount)} {@ruler.name}" }
-
-// Whether it's unclear when it's written with three decimals.
-fn Mass.is_unclear(self) -> Bool { @scale != :t and 1000 <= @amount < 1_000_000 }
-
-fn Mass.argument(self, clarify: Bool) -> Text {
-  "{decimal(@amount)}{if clarify and @is_unclear() { "0" } else { "" }}{@scale.name}"
+fn Table.lengths(self, gaps: [Gap; 3]) -> List<Distance> {
+  marks(gaps).map(amount => @length(amount))
 }
 
 fn Table.printed(self, row: Int, column: Int) -> Int? {
@@ -84,6 +93,9 @@ fn Table.file(self) -> Text {
   text
 }
 
+// Picks a length at or just beside a mark, or part of the way to the next, maybe in another unit.
+data Place { mark: Mark, is_between: Bool, twelfths: Twelfths, nudge: Nudge, ruler: Ruler }
+
 fn Table.distance(self, gaps: [Gap; 3], place: Place) -> Distance {
   on_chart = if place.is_between {
     marks(gaps)[place.mark % 2] + gaps[place.mark % 2 + 1] * place.twelfths / 12
@@ -97,8 +109,8 @@ fn Table.distance(self, gaps: [Gap; 3], place: Place) -> Distance {
 
 // Returns each neighbor's index, and its share in an interpolation. It's empty outside the chart.
 fn Table.neighbors(self, gaps: [Gap; 3], distance: Distance) -> List<(Int, Int)> {
-  at = distance.amount * distance.ruler.nanometers / 1000
-  places = marks(gaps).map(mark => mark * @ruler.nanometers / 1000)
+  at = distance.nanometers()
+  places = @lengths(gaps).map(mark => mark.nanometers())
   if places.find(at) is some(index) { return [(index, 1)] }
   for index in 0..2 {
     if places[index] < at < places[index + 1] {
@@ -140,8 +152,6 @@ fn Table.deduction(self, mass: Mass) -> Int {
   Int(exact / @scale.micrograms) + if exact % @scale.micrograms == 0 { 0 } else { 1 }
 }
 
-fn Table.length(self, amount: Int) -> Text { Distance { amount, ruler: @ruler }.shown() }
-
 fn Table.outside(self, boom: Distance, radius: Distance) -> Text {
   (name, distance, gaps) = if @neighbors(@boom_gaps, boom).is_empty() {
     ("boom length", boom, @boom_gaps)
@@ -149,16 +159,17 @@ fn Table.outside(self, boom: Distance, radius: Distance) -> Text {
     ("radius", radius, @radius_gaps)
   }
 
-  covered = "{@length(marks(gaps)[0])} to {@length(marks(gaps)[2])}"
+  covered = "{@lengths(gaps)[0].shown()} to {@lengths(gaps)[2].shown()}"
   "the {name} {distance.shown()} is outside the chart, which covers {covered}"
 }
 
 fn Table.entry_lines(self, boom: Distance, radius: Distance) -> List<Text> {
+  (booms, radii) = (@lengths(@boom_gaps), @lengths(@radius_gaps))
   var lines: List<Text> = ["boom radius capacity"]
   for (row, _) in @neighbors(@radius_gaps, radius) {
     for (column, _) in @neighbors(@boom_gaps, boom) {
-      cell = if @cell(row, column) is some(n) { "{short(n)} {@scale.name}" } else { "blank" }
-      lines.push("{@length(marks(@boom_gaps)[column])} {@length(marks(@radius_gaps)[row])} {cell}")
+      cell = if @cell(row, column) is some(n) { @mass(n).shown() } else { "blank" }
+      lines.push("{booms[column].shown()} {radii[row].shown()} {cell}")
     }
   }
 
@@ -176,11 +187,7 @@ fn Table.caption(self, entry_count: Int) -> Text {
 
 fn Table.deduction_line(self, label: Str, mass: Mass) -> Text {
   line = "less {label} {decimal(@deduction(mass))} {@scale.name}"
-  if mass.scale == @scale {
-    line
-  } else {
-    "{line} (given as {short(mass.amount)} {mass.scale.name})"
-  }
+  if mass.scale == @scale { line } else { "{line} (given as {mass.shown()})" }
 }
 
 fn weight_arguments(weights: [(Str, Mass)], clarify: Bool) -> Text {
@@ -267,8 +274,6 @@ type SmallGap = Int where 1 <= it <= 12
 // The margin at a radius, or the word for why the lift is refused there.
 type Outcome = margin(Int) | refused(Text)
 
-fn Distance.nanometers(self) -> Int { @amount * @ruler.nanometers / 1000 }
-
 fn Table.outcome(
   self,
   boom: Distance,
@@ -290,10 +295,10 @@ fn Table.outcome(
 fn Table.stretches(self, boom: Distance, weight: Int, percent: Percent?) -> List<Text> {
   var found = List<Text>(), near: Int? = none
   for amount in 0..=marks(@radius_gaps)[2] + 1 {
-    match @outcome(boom, Distance { amount, ruler: @ruler }, weight, percent) {
+    match @outcome(boom, @length(amount), weight, percent) {
       :margin(_) => near = near else amount
       :refused(word) => if near.take() is some(start) {
-        found.push("{@length(start)} to {@length(amount - 1)} ({word})")
+        found.push("{@length(start).shown()} to {@length(amount - 1).shown()} ({word})")
       }
     }
   }
@@ -321,16 +326,13 @@ fn Table.least_margin(
   }
 
   least = margins.min() else panic("the ends are on the way")
-  rows = marks(@radius_gaps)
-    .map(amount => Distance { amount, ruler: @ruler })
-    .filter(row => near.nanometers() < row.nanometers() < far.nanometers())
+  rows =
+    @lengths(@radius_gaps).filter(row => near.nanometers() < row.nanometers() < far.nanometers())
   place = ([near] + rows + [far]).last_where(
     at => @outcome(boom, at, weight, percent) == :margin(least)
   ) else panic("the least margin is at an end or a row")
-  "least margin {short(least)} {@scale.name} at {place.shown()}"
+  "least margin {@mass(least).shown()} at {place.shown()}"
 }
-
-fn Mass.shown(self) -> Text { "{short(@amount)} {@scale.name}" }
 
 test "the envelope agrees with trying every radius" (
   drawn: Table,
@@ -355,7 +357,7 @@ test "the envelope agrees with trying every radius" (
   booms: List<Distance> = if one_boom is some(place) {
     [chart.distance(chart.boom_gaps, place)]
   } else {
-    marks(chart.boom_gaps).map(amount => Distance { amount, ruler: chart.ruler })
+    chart.lengths(chart.boom_gaps)
   }
 
   ends = move.map(places => places.map(place => chart.distance(chart.radius_gaps, place)))
