@@ -47,6 +47,16 @@ fn Mass.argument(self, clarify: Bool) -> Text {
   "{decimal(@amount)}{if clarify and @is_unclear() { "0" } else { "" }}{@scale.name}"
 }
 
+data Weights { load: Mass, hook: Mass, rigging: Mass }
+
+fn Weights.options(self) -> List<(Text, Mass)> {
+  [("--load", @load), ("--hook", @hook), ("--rigging", @rigging)]
+}
+
+fn Weights.arguments(self, clarify: Bool) -> Text {
+  @options().map(((option, mass)) => "{option} {mass.argument(clarify)}").join(" ")
+}
+
 // A chart of three by three entries.
 data Table {
   ruler: Ruler,
@@ -152,6 +162,29 @@ fn Table.deduction(self, mass: Mass) -> Int {
   Int(exact / @scale.micrograms) + if exact % @scale.micrograms == 0 { 0 } else { 1 }
 }
 
+// Picks the hook, the rigging and each weight's unit, and how far the load is from just fitting.
+data Loading { gear: [Gear; 2], scales: [Scale; 3], excess: Nudge }
+
+// The load only just fits the capacity, or only just doesn't, so that rounding decides the verdict.
+fn Table.tight_weights(self, capacity: Capacity, percent: Percent?, loading: Loading) -> Weights {
+  Loading { gear, scales, excess } = loading
+  hook = Mass { amount: gear[0], scale: scales[0] }
+  rigging = Mass { amount: gear[1], scale: scales[1] }
+  gross = if capacity is :thousandths(amount) { amount } else { 0 }
+  net = allowed(gross, percent) - @deduction(hook) - @deduction(rigging)
+  heaviest = Int(i128(net) * @scale.micrograms / scales[2].micrograms)
+  Weights { load: Mass { amount: max(heaviest + excess, 0), scale: scales[2] }, hook, rigging }
+}
+
+// The single check.
+
+data Lift { boom: Distance, radius: Distance, weights: Weights, percent: Percent? }
+
+fn Lift.arguments(self, clarify: Bool) -> Text {
+  place = "--boom {@boom.argument()} --radius {@radius.argument()}"
+  "chart {place}{limit_argument(@percent)} {@weights.arguments(clarify)}"
+}
+
 fn Table.outside(self, boom: Distance, radius: Distance) -> Text {
   (name, distance, gaps) = if @neighbors(@boom_gaps, boom).is_empty() {
     ("boom length", boom, @boom_gaps)
@@ -190,8 +223,50 @@ fn Table.deduction_line(self, label: Str, mass: Mass) -> Text {
   if mass.scale == @scale { line } else { "{line} (given as {mass.shown()})" }
 }
 
-fn weight_arguments(weights: [(Str, Mass)], clarify: Bool) -> Text {
-  weights.map(((option, mass)) => "{option} {mass.argument(clarify)}").join(" ")
+// Returns the lines from the chart capacity down, and the margin.
+fn Table.arithmetic(self, gross: Int, lift: Lift) -> (List<Text>, Int) {
+  Weights { load, hook, rigging } = lift.weights
+  net = allowed(gross, lift.percent) - @deduction(hook) - @deduction(rigging)
+  margin = net - @deduction(load)
+
+  unit = @scale.name
+  var lines: List<Text> = ["Chart capacity {decimal(gross)} {unit}"]
+  if lift.percent is some(share) {
+    lines.push("Limit {share}% {decimal(allowed(gross, share))} {unit}")
+  }
+
+  lines += [
+    @deduction_line("hook", hook),
+    @deduction_line("rigging", rigging),
+    "Net capacity {decimal(net)} {unit}",
+    @deduction_line("load", load),
+    "Margin {decimal(margin)} {unit}",
+  ]
+
+  (lines, margin)
+}
+
+fn Table.headline(self, margin: Int, percent: Percent?) -> Text {
+  if margin >= 0 { return "ACCEPTED: the margin is {@mass(margin).shown()}" }
+  fault = if percent is some(share) { "over the {share}% limit" } else { "overloaded" }
+  "REFUSED: {fault} by {@mass(-margin).shown()}"
+}
+
+// Returns the report's lines, without padding, and the exit code.
+fn Table.verdict(self, lift: Lift) -> (List<Text>, Int) {
+  Lift { boom, radius, .. } = lift
+  place = "Lift: boom {boom.shown()}, radius {radius.shown()}"
+  entries = @entry_lines(boom, radius)
+  match @capacity(boom, radius) {
+    :outside => (["REFUSED: {@outside(boom, radius)}", place], 1)
+    :blank =>
+      (["REFUSED: the lift depends on a blank entry", place, "Entries needed:"] + entries, 1)
+    :thousandths(gross) => {
+      (sums, margin) = @arithmetic(gross, lift)
+      lines = [@headline(margin, lift.percent), place, @caption(entries.size - 1)] + entries + sums
+      (lines, if margin >= 0 { 0 } else { 1 })
+    }
+  }
 }
 
 // Drops the blank lines and the padding, which report.tests covers.
@@ -202,74 +277,55 @@ fn unpadded(report: Str) -> List<Text> {
 test "the command agrees with a plain model" (
   chart: Table,
   places: [Place; 2],
-  gear: [Gear; 2],
-  scales: [Scale; 3],
-  excess: Nudge,
+  loading: Loading,
   drawn_percent: Percent,
 ) with scenarios {
   percent = each<Percent?>(none, drawn_percent)
   boom = chart.distance(chart.boom_gaps, places[0])
   radius = chart.distance(chart.radius_gaps, places[1])
-  hook = Mass { amount: gear[0], scale: scales[0] }
-  rigging = Mass { amount: gear[1], scale: scales[1] }
-  capacity = chart.capacity(boom, radius)
+  weights = chart.tight_weights(chart.capacity(boom, radius), percent, loading)
+  lift = Lift { boom, radius, weights, percent }
+  (lines, exit_code) = chart.verdict(lift)
 
-  // The load is chosen to be right at the limit, where rounding decides the verdict.
-  gross = if capacity is :thousandths(amount) { amount } else { 0 }
-  net = allowed(gross, percent) - chart.deduction(hook) - chart.deduction(rigging)
-  limit = Int(i128(net) * chart.scale.micrograms / scales[2].micrograms)
-  load = Mass { amount: max(limit + excess, 0), scale: scales[2] }
-  margin = net - chart.deduction(load)
-
-  unit = chart.scale.name
-  is_accepted = capacity is :thousandths(_) and margin >= 0
-  fault = if percent is some(share) { "over the {share}% limit" } else { "overloaded" }
-  headline = match capacity {
-    :outside => "REFUSED: {chart.outside(boom, radius)}"
-    :blank => "REFUSED: the lift depends on a blank entry"
-    :thousandths(_) if margin < 0 => "REFUSED: {fault} by {short(-margin)} {unit}"
-    :thousandths(_) => "ACCEPTED: the margin is {short(margin)} {unit}"
-  }
-
-  var expected: List<Text> = [headline, "Lift: boom {boom.shown()}, radius {radius.shown()}"]
-  entries = chart.entry_lines(boom, radius)
-  match capacity {
-    :outside => {}
-    :blank => expected += ["Entries needed:"] + entries
-    :thousandths(_) => {
-      expected += [chart.caption(entries.size - 1)] + entries
-      expected.push("Chart capacity {decimal(gross)} {unit}")
-      if percent is some(share) {
-        expected.push("Limit {share}% {decimal(allowed(gross, share))} {unit}")
-      }
-
-      expected += [
-        chart.deduction_line("hook", hook),
-        chart.deduction_line("rigging", rigging),
-        "Net capacity {decimal(net)} {unit}",
-        chart.deduction_line("load", load),
-        "Margin {decimal(margin)} {unit}",
-      ]
-    }
-  }
-
-  place = "chart --boom {boom.argument()} --radius {radius.argument()}{limit_argument(percent)}"
-  weights = [("--load", load), ("--hook", hook), ("--rigging", rigging)]
   with_chart(chart.file(), () => {
-    if weights.first_where(((_, mass)) => mass.is_unclear()) is some((option, _)) {
-      stopped = run_command("{place} {weight_arguments(weights, clarify: false)}")
+    if weights.options().first_where(((_, mass)) => mass.is_unclear()) is some((option, _)) {
+      stopped = run_command(lift.arguments(clarify: false))
       expect stopped.exit_code == 2 and stopped.stdout == ""
       expect stopped.stderr.starts_with("liftcheck: {option}: unclear")
     }
 
-    ran = run_command("{place} {weight_arguments(weights, clarify: true)}")
-    expect unpadded(ran.stdout) == expected
-    expect ran.exit_code == if is_accepted { 0 } else { 1 }
+    ran = run_command(lift.arguments(clarify: true))
+    expect unpadded(ran.stdout) == lines
+    expect ran.exit_code == exit_code
   })
 }
 
-// The envelope's model tries every radius that can be written, so its rows are close together.
+// The envelope.
+
+// Its model tries every radius that can be written, so its rows are close together.
 type SmallGap = Int where 1 <= it <= 12
+
+// With ties, the capacities are so close that many margins along a move are equal.
+fn Table.with_close_rows(self, gaps: [SmallGap; 3], has_ties: Bool) -> Table {
+  var chart = Table { ..self, radius_gaps: [gaps[0], gaps[1], gaps[2]] }
+  if has_ties {
+    for edit row in chart.capacities {
+      for edit listed in row { listed = 10_000_000 + listed % 3 }
+    }
+  }
+
+  chart
+}
+
+// `ends` has a move's pick and its set.
+data Plan { boom: Distance?, ends: List<Distance>?, weights: Weights, percent: Percent? }
+
+fn Plan.arguments(self) -> Text {
+  var text = "chart --envelope {@weights.arguments(clarify: true)}{limit_argument(@percent)}"
+  if @boom is some(only) { text += " --boom {only.argument()}" }
+  if @ends is some([pick, set]) { text += " --pick {pick.argument()} --set {set.argument()}" }
+  text
+}
 
 // The margin at a radius, or the word for why the lift is refused there.
 type Outcome = margin(Int) | refused(Text)
@@ -334,6 +390,42 @@ fn Table.least_margin(
   "least margin {@mass(least).shown()} at {place.shown()}"
 }
 
+// Returns a boom length's line of the report, and whether it will do.
+fn Table.reach(self, boom: Distance, weight: Int, plan: Plan) -> (Text, Bool) {
+  stretches = @stretches(boom, weight, plan.percent)
+  line = "boom {boom.shown()}: "
+    + if @neighbors(@boom_gaps, boom).is_empty() {
+      "outside the chart"
+    } else if stretches.is_empty() {
+      "none"
+    } else {
+      stretches.join(", ")
+    }
+
+  ends = plan.ends else return (line, not stretches.is_empty())
+  least = @least_margin(boom, ends, weight, plan.percent) else return ("{line}; no", false)
+  ("{line}; yes, {least}", true)
+}
+
+// Returns the report, and the exit code.
+fn Table.envelope(self, plan: Plan) -> (Text, Int) {
+  Weights { load, hook, rigging } = plan.weights
+  weight = @deduction(load) + @deduction(hook) + @deduction(rigging)
+  booms: List<Distance> = if plan.boom is some(only) { [only] } else { @lengths(@boom_gaps) }
+  reaches = booms.map(boom => @reach(boom, weight, plan))
+  usable = reaches.count(((_, will_do)) => will_do)
+
+  var text = "ENVELOPE: {usable} of {booms.size} boom lengths will do\n\n"
+  text += "Weight: {@mass(weight).shown()} "
+  text += "(load {load.shown()}, hook {hook.shown()}, rigging {rigging.shown()})\n"
+  if plan.percent is some(share) { text += "Limit: {share}% of the chart capacity\n" }
+  if plan.ends is some([pick, set]) { text += "Move: {pick.shown()} to {set.shown()}\n" }
+
+  text += "\n"
+  for (line, _) in reaches { text += "{line}\n" }
+  (text, if usable > 0 { 0 } else { 1 })
+}
+
 test "the envelope agrees with trying every radius" (
   drawn: Table,
   radius_gaps: [SmallGap; 3],
@@ -341,80 +433,29 @@ test "the envelope agrees with trying every radius" (
   one_boom: Place?,
   move: [Place; 2]?,
   tightest: [Place; 2],
-  gear: [Gear; 2],
-  scales: [Scale; 3],
-  excess: Nudge,
+  loading: Loading,
   drawn_percent: Percent,
 ) with scenarios {
   percent = each<Percent?>(none, drawn_percent)
-  var chart = Table { ..drawn, radius_gaps: [radius_gaps[0], radius_gaps[1], radius_gaps[2]] }
-  if has_ties {
-    for edit row in chart.capacities {
-      for edit listed in row { listed = 10_000_000 + listed % 3 }
-    }
-  }
+  chart = drawn.with_close_rows(radius_gaps, has_ties)
 
-  booms: List<Distance> = if one_boom is some(place) {
-    [chart.distance(chart.boom_gaps, place)]
-  } else {
-    chart.lengths(chart.boom_gaps)
-  }
-
-  ends = move.map(places => places.map(place => chart.distance(chart.radius_gaps, place)))
-
-  // The load is chosen to be right at the limit somewhere on the chart.
-  hook = Mass { amount: gear[0], scale: scales[0] }
-  rigging = Mass { amount: gear[1], scale: scales[1] }
+  // The load is chosen to only just fit somewhere on the chart.
   capacity = chart.capacity(
     chart.distance(chart.boom_gaps, one_boom else tightest[0]),
     chart.distance(chart.radius_gaps, tightest[1]),
   )
 
-  gross = if capacity is :thousandths(amount) { amount } else { 0 }
-  net = allowed(gross, percent) - chart.deduction(hook) - chart.deduction(rigging)
-  limit = Int(i128(net) * chart.scale.micrograms / scales[2].micrograms)
-  load = Mass { amount: max(limit + excess, 0), scale: scales[2] }
-  weight = chart.deduction(load) + chart.deduction(hook) + chart.deduction(rigging)
-
-  var lines = "", usable = 0
-  for boom in booms {
-    stretches = chart.stretches(boom, weight, percent)
-    lines += "boom {boom.shown()}: "
-      + if chart.neighbors(chart.boom_gaps, boom).is_empty() {
-        "outside the chart"
-      } else if stretches.is_empty() {
-        "none"
-      } else {
-        stretches.join(", ")
-      }
-
-    if ends is some(radii) {
-      least = chart.least_margin(boom, radii, weight, percent)
-      lines += if least is some(text) { "; yes, {text}" } else { "; no" }
-      if least is not none { usable += 1 }
-    } else if not stretches.is_empty() {
-      usable += 1
-    }
-
-    lines += "\n"
+  plan = Plan {
+    boom: one_boom.map(place => chart.distance(chart.boom_gaps, place)),
+    ends: move.map(places => places.map(place => chart.distance(chart.radius_gaps, place))),
+    weights: chart.tight_weights(capacity, percent, loading),
+    percent,
   }
 
-  weights = [("--load", load), ("--hook", hook), ("--rigging", rigging)]
-  var arguments =
-    "chart --envelope {weight_arguments(weights, clarify: true)}{limit_argument(percent)}"
-  var stdout = "ENVELOPE: {usable} of {booms.size} boom lengths will do\n\n"
-  stdout += "Weight: {short(weight)} {chart.scale.name} "
-  stdout += "(load {load.shown()}, hook {hook.shown()}, rigging {rigging.shown()})\n"
-  if percent is some(share) { stdout += "Limit: {share}% of the chart capacity\n" }
-  if one_boom is not none { arguments += " --boom {booms[0].argument()}" }
-  if ends is some([pick, set]) {
-    arguments += " --pick {pick.argument()} --set {set.argument()}"
-    stdout += "Move: {pick.shown()} to {set.shown()}\n"
-  }
-
+  (stdout, exit_code) = chart.envelope(plan)
   with_chart(chart.file(), () => {
-    ran = run_command(arguments)
-    expect ran.stdout == "{stdout}\n{lines}"
-    expect ran.exit_code == if usable > 0 { 0 } else { 1 }
+    ran = run_command(plan.arguments())
+    expect ran.stdout == stdout
+    expect ran.exit_code == exit_code
   })
 }
