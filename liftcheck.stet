@@ -48,7 +48,7 @@ pub type Move = move.Move
 pub type Envelope = envelope.Envelope
 pub type Reach = envelope.Reach
 pub type Stretch = stretch.Stretch
-pub type Limit = stretch.Limit
+pub type Limit = stretch.EndReason  // Why a stretch ends. A site's limit is a SiteLimit.
 pub type LeastMargin = move.LeastMargin
 
 // Reads a chart in the format that README.md describes.

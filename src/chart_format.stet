@@ -150,8 +150,8 @@ spec fn is_valid_row(words: Lines, width: Int, rows_above: Lines) -> Bool {
       or is_less(rows_above[rows_above.size - 1].word_list().first() else [], words[0]))
 }
 
-spec fn is_number_under(word: [u8], limit: Int) -> Bool {
-  figure_in(word) is some(number) and 0 <= number.units < limit * 1000
+spec fn is_number_under(word: [u8], bound: Int) -> Bool {
+  figure_in(word) is some(number) and 0 <= number.units < bound * 1000
 }
 
 spec fn is_less(word: [u8], other: [u8]) -> Bool {

@@ -34,7 +34,7 @@ pub data Reach {
 
 // Whether a reach says just what the single check would, on its boom length, for the plan's
 // weights and site limit.
-spec fn is_true(reach: Reach, chart: Chart, plan: Plan) -> Bool {
+spec fn agrees_with_single_check(reach: Reach, chart: Chart, plan: Plan) -> Bool {
   opaque
   sweep = Sweep {
     boom: reach.boom,
@@ -58,7 +58,7 @@ spec fn is_true(reach: Reach, chart: Chart, plan: Plan) -> Bool {
 }
 
 pub fn survey(chart: Chart, plan: Plan) -> Envelope {
-  claim every reach in result.reaches { is_true(reach, chart, plan) }
+  claim every reach in result.reaches { agrees_with_single_check(reach, chart, plan) }
   claim match plan.boom {
     :given(only) => result.reaches.size == 1 and result.reaches[0].boom == only
     :left_out => result.reaches.map(reach => reach.boom) == chart.booms.marks
@@ -87,7 +87,7 @@ pub fn Envelope.usable_count(self) -> Size {
 }
 
 fn reach_of(chart: Chart, plan: Plan, boom: Length) -> Reach {
-  claim result.boom == boom and is_true(result, chart, plan)
+  claim result.boom == boom and agrees_with_single_check(result, chart, plan)
 
   sweep = Sweep {
     boom,

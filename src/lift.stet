@@ -33,7 +33,7 @@ pub data Assessment {
   margin: Margin,  // the net capacity, less the load
 }
 
-// The lower limit leaves room for three of the heaviest weights, in the smallest unit.
+// The lower bound leaves room for three of the heaviest weights, in the smallest unit.
 pub type Margin = Figure where -7_000_000_000_000 < it < 1_000_000_000
 
 pub fn Verdict.is_accepted(self) -> Bool { self is :accepted(_) }

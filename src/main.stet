@@ -14,7 +14,7 @@ import ./move { Move }
 import ./report
 import ./site_limit { SiteLimit }
 import ./units { Length }
-import ./written { ClearWeight }
+import ./written_weight { ClearWeight }
 
 // Checks a crane lift against a load chart. Exits with 0 if it's accepted, and 1 if it's refused.
 // With --envelope, lists the stretches of radii at which each boom length can carry the load.
@@ -90,7 +90,7 @@ spec fn is_in_file(chart: Chart, options: Options) -> Bool {
 
 spec fn has_clear_weights(options: Options) -> Bool {
   every given in [options.load, options.hook, options.rigging] {
-    not written.is_unclear(given.text)
+    not written_weight.is_unclear(given.text)
   }
 }
 

@@ -7,7 +7,7 @@ import ./chart { Chart }
 import ./envelope { Envelope, Plan, Reach }
 import ./lift { Assessment, Lift, Verdict, assess }
 import ./rating { Entry, Method, Unrated }
-import ./stretch { Limit }
+import ./stretch { EndReason }
 import ./units { Figure, Length, Weight, WeightUnit, with_unit }
 
 pub fn describe(chart: Chart, lift: Lift, verdict: Verdict) -> Text {
@@ -130,7 +130,7 @@ fn stretch_list(reach: Reach, plan: Plan) -> Text {
     .join(", ")
 }
 
-fn end_word(reason: Limit, plan: Plan) -> Text {
+fn end_word(reason: EndReason, plan: Plan) -> Text {
   if reason == :overload and plan.site_limit is :given(_) { "limit" } else { reason.name }
 }
 

@@ -4,12 +4,13 @@ import ./lift
 import ./sweep { Sweep, needs_accepted_neighbor, never_dips }
 import ./units { Figure, Length, LengthAmount }
 
-// Both ends are included. Each is in the unit of the stretch's row that's nearest to it.
-pub data Stretch { near: Length, far: Length, limit: Limit }
+// Both ends are included. Each is in the unit of the stretch's row that's nearest to it. `limit`
+// says why it ends, and isn't a site's limit. It keeps that name because callers write it.
+pub data Stretch { near: Length, far: Length, limit: EndReason }
 
 // Why the lift is refused just past a stretch's far end. As in a verdict, a lift that's over its
 // site limit counts as an overload.
-pub type Limit = edge | blank | overload
+pub type EndReason = edge | blank | overload
 
 spec fn Stretch.covers(self, radius: Length) -> Bool {
   @near.exact() <= radius.exact() <= @far.exact()
@@ -120,7 +121,7 @@ fn around(chart: Chart, sweep: Sweep, first: Size, last: Size) -> Stretch {
   next = radii.get(last + 1) else return Stretch { near, far: radii[last], limit: :edge }
   far = end_toward(chart, sweep, radii[last], next)
   proof never_dips(chart, sweep, near, far, 0)
-  Stretch { near, far, limit: limit_past(chart, sweep, far, next) }
+  Stretch { near, far, limit: reason_past(chart, sweep, far, next) }
 }
 
 // Goes from an accepted row toward a refused one beside it, and returns the last radius that's
@@ -150,7 +151,7 @@ fn end_toward(chart: Chart, sweep: Sweep, accepted: Length, refused: Length) -> 
   var outside = if refused.exact() < accepted.exact() {
     refused.exact() / unit.size
   } else {
-    min(refused.exact().ceil_div(unit.size), units.length_limit.units)
+    min(refused.exact().ceil_div(unit.size), units.length_bound.units)
   }
 
   // Trying the likely end first takes two checks, where bisecting alone can take seventeen.
@@ -231,16 +232,16 @@ fn likely_steps(chart: Chart, sweep: Sweep, accepted: Length, refused: Length, s
 // Says why the lift is refused 0.001 past the far end. Only where a chart mixes units can that be
 // accepted again, or too long for a Length, and then the refused row after the end gives the
 // reason.
-fn limit_past(chart: Chart, sweep: Sweep, far: Length, next_row: Length) -> Limit {
+fn reason_past(chart: Chart, sweep: Sweep, far: Length, next_row: Length) -> EndReason {
   if LengthAmount.of(far.amount + 0.001) is some(amount)
-      and refusal(chart, sweep, Length { ..far, amount }) is some(limit) {
-    return limit
+      and refusal(chart, sweep, Length { ..far, amount }) is some(reason) {
+    return reason
   }
 
   refusal(chart, sweep, next_row) else panic("the row after a stretch is refused")
 }
 
-fn refusal(chart: Chart, sweep: Sweep, radius: Length) -> Limit? {
+fn refusal(chart: Chart, sweep: Sweep, radius: Length) -> EndReason? {
   match lift.assess(chart, sweep.at(radius)) {
     :accepted(_) => none
     :overloaded(_) => :overload

@@ -63,7 +63,7 @@ test "where units are mixed, each end takes the unit of the stretch's row neares
 }
 
 // 32.809 ft is 10.0002 m, and 32.81 ft is 10.0005 m.
-test "where 0.001 passes the next row, the limit is found there, unless that's accepted" {
+test "where 0.001 passes the next row, the end's reason is found there, unless that's accepted" {
   (after, expected) = each<(List<(Length, Cell)>, Text)>(
     ([], "10 m to 10 m edge"),
     ([(feet(32.81), none), (feet(40), 9)], "10 m to 10 m blank, 40 ft to 40 ft edge"),

@@ -3,10 +3,10 @@
 // Every number in a chart, a lift or a verdict has three decimal places.
 pub type Figure = Decimal(3)
 
-// These limits are far beyond any crane. They let an interpolation, which multiplies a weight by
+// These bounds are far beyond any crane. They let an interpolation, which multiplies a weight by
 // two lengths, be worked out exactly in 128 bits.
-pub const length_limit: Figure = 100_000
-pub type LengthAmount = Figure where 0 <= it < length_limit
+pub const length_bound: Figure = 100_000
+pub type LengthAmount = Figure where 0 <= it < length_bound
 pub type WeightAmount = Figure where 0 <= it < 1_000_000_000
 
 // `size` is in tenths of a millimeter. A foot is exactly 0.3048 m.

@@ -42,7 +42,7 @@ test thousandths_in {
   "."       => none
 }
 
-test "a weight that's unclear, negative, too fine or too large isn't read" {
+test "a weight that's malformed, has no known unit, or is negative, too fine or too large isn't read" {
   text = each(
     "",
     "5",
@@ -61,7 +61,7 @@ test "a weight that's unclear, negative, too fine or too large isn't read" {
   expect Weight.read(text) is none
 }
 
-test "a length that's unclear, negative, too fine or too large isn't read" {
+test "a length that has no known unit, or is negative, too fine or too large isn't read" {
   expect Length.read(each("5", "5kg", "5mm", "5ft6", "-1m", "1.0001m", "100000m")) is none
 }
 

@@ -71,6 +71,13 @@ test "an envelope is found, and described" {
   expect liftcheck.describe_envelope(chart, plan).ends_with("boom 20 m: 5 m to 5 m (blank); no\n")
 }
 
+test "why a stretch ends is a Limit" {
+  stretch = liftcheck.survey(liftcheck.parse(one_boom), bare_plan).reaches[0].stretches[0]
+  reason: liftcheck.Limit = stretch.limit
+  expect reason == liftcheck.Limit.edge and liftcheck.Limit.from_name("edge") == reason
+  expect liftcheck.Limit.all.map(known => "{known}") == ["edge", "blank", "overload"]
+}
+
 test "an envelope is held to a site limit" {
   chart = liftcheck.parse(chart_file)
   Lift { load, hook, rigging, .. } = lift_at(10, 16)

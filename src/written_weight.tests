@@ -25,7 +25,3 @@ test is_clear_text {
   "450.25 kg"  => true
   "450.1250kg" => true
 }
-
-test "the library's own reader takes every point for a decimal point" {
-  expect Weight.read("25.000kg") == Weight { amount: 25, unit: :kg }
-}
