@@ -68,7 +68,8 @@ pub spec fn Corners.interpolates_to(
   capacity.units * area <= on_line(short, long, boom) < (capacity.units + 1) * area
 }
 
-// The height of the straight line from `start` to `end`, times the position's span.
+// The height of the straight line from `start` to `end`, times the position's span. It has the
+// same value as `blend`, but is kept apart and worked another way, so that the claims check that.
 spec fn on_line(start: Int, end: Int, position: Position) -> Int {
   start * position.span + (end - start) * position.offset
 }

@@ -1,6 +1,7 @@
 // Works out where a load can go, and on which boom.
 import ./chart { Chart }
 import ./choice { Choice }
+import ./lift { hanging_mass }
 import ./move { LeastMargin, Move }
 import ./site_limit { SiteLimit }
 import ./stretch { Stretch }
@@ -33,7 +34,8 @@ pub data Reach {
 }
 
 // Whether a reach says just what the single check would, on its boom length, for the plan's
-// weights and site limit.
+// weights and site limit. It builds its own Sweep, and doesn't share `reach_of`'s, so that the
+// claims check that the code passes on each of those.
 spec fn agrees_with_single_check(reach: Reach, chart: Chart, plan: Plan) -> Bool {
   opaque
   sweep = Sweep {
@@ -65,19 +67,14 @@ pub fn survey(chart: Chart, plan: Plan) -> Envelope {
   }
 
   // The weight is never understated, and rounding adds less than 0.003 to it.
+  spec hanging = hanging_mass(plan.load, plan.hook, plan.rigging)
   claim result.unit == chart.weight_unit
-  claim 0 <= mass(result.weight, result.unit) - hanging_mass(plan) < mass(0.003, result.unit)
+  claim 0 <= mass(result.weight, result.unit) - hanging < mass(0.003, result.unit)
 
   unit = chart.weight_unit
   weight = plan.load.rounded_up(unit) + plan.hook.rounded_up(unit) + plan.rigging.rounded_up(unit)
   booms: List<Length> = if plan.boom is :given(only) { [only] } else { chart.booms.marks }
   Envelope { unit, weight, reaches: booms.map(boom => reach_of(chart, plan, boom)) }
-}
-
-spec fn hanging_mass(plan: Plan) -> Int {
-  mass(plan.load.amount, plan.load.unit)
-    + mass(plan.hook.amount, plan.hook.unit)
-    + mass(plan.rigging.amount, plan.rigging.unit)
 }
 
 pub fn Envelope.usable_count(self) -> Size {

@@ -59,7 +59,8 @@ pub fn assess(chart: Chart, lift: Lift) -> Verdict {
   // Rounding a site limit's share costs less than 0.001 more. These masses are times 100.
   claim if result is :accepted(found) | :overloaded(found) {
     allowed = percent_allowed(lift.site_limit) * mass(found.rating.capacity, chart.weight_unit)
-    lost = allowed - 100 * (hanging_mass(lift) + mass(found.margin, chart.weight_unit))
+    hanging = hanging_mass(lift.load, lift.hook, lift.rigging)
+    lost = allowed - 100 * (hanging + mass(found.margin, chart.weight_unit))
     rounding = mass(if lift.site_limit is :left_out { 0.003 } else { 0.004 }, chart.weight_unit)
     0 <= lost < 100 * rounding
   }
@@ -92,17 +93,15 @@ pub fn assess(chart: Chart, lift: Lift) -> Verdict {
 }
 
 // All that hangs from the boom, with no rounding.
-spec fn hanging_mass(lift: Lift) -> Int {
-  mass(lift.load.amount, lift.load.unit)
-    + mass(lift.hook.amount, lift.hook.unit)
-    + mass(lift.rigging.amount, lift.rigging.unit)
+pub spec fn hanging_mass(load: Weight, hook: Weight, rigging: Weight) -> Int {
+  mass(load.amount, load.unit) + mass(hook.amount, hook.unit) + mass(rigging.amount, rigging.unit)
 }
 
 spec fn bears(entry: rating.Entry, chart: Chart, lift: Lift) -> Bool {
+  hanging = hanging_mass(lift.load, lift.hook, lift.rigging)
   entry.capacity is some(listed)
-    and hanging_mass(lift) <= mass(listed, chart.weight_unit)
-    and 100 * hanging_mass(lift)
-      <= percent_allowed(lift.site_limit) * mass(listed, chart.weight_unit)
+    and hanging <= mass(listed, chart.weight_unit)
+    and 100 * hanging <= percent_allowed(lift.site_limit) * mass(listed, chart.weight_unit)
 }
 
 spec fn adds_up(found: Assessment, chart: Chart, lift: Lift) -> Bool {

@@ -129,6 +129,8 @@ spec fn surplus(chart: Chart, sweep: Sweep, row: Int, least: Int) -> Int? {
   }
 }
 
+// The weighted average of two values, times the position's span. It doesn't use corners.stet's
+// `blend`, so that the lemmas check that too.
 spec fn blended(low: Int, high: Int, position: Position) -> Int {
   low * (position.span - position.offset) + high * position.offset
 }
@@ -187,6 +189,8 @@ proof fn by_brackets(chart: Chart, sweep: Sweep, radius: Length, least: Int) {
   }
 }
 
+// The capacities around a lift, or none if any is blank. It doesn't use rating.stet's `corners_of`,
+// so that the lemmas check which entries that picks.
 spec fn corners_in(chart: Chart, rows: Bracket, columns: Bracket) -> Corners? {
   require rows.low <= rows.high < chart.rows.size
   require columns.low <= columns.high < chart.booms.marks.size
