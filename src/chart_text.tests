@@ -180,6 +180,18 @@ test "a comment or a setting below the heading is reported as that, whatever its
   expect mistake_in_table("10\nweight unit:\tkg").starts_with(`line 4: "weight" isn't a length`)
 }
 
+test "a line's breaks are checked first, then its radius, its tabs and its other numbers" {
+  (rest, start) = each(
+    ("10\n5m\u{b}\t1 n/a", "line 4: found a line break"),
+    ("10\n5m\t1 n/a", `line 4: "5m" isn't a length`),
+    ("10\n5\t1 n/a", "line 4: found a tab"),
+    ("10\n5 1 n/a", `line 4: "n/a" isn't a capacity`),
+    ("10m\t20", "line 3: found a tab"),
+  )
+
+  expect mistake_in_table(rest).starts_with(start)
+}
+
 test "a word that isn't a plain number is rejected" {
   word = each("12,000", "50*", "5O", "-5", "--", "1e3", "1.2345", "1000000000")
   expect parse("{units_lines}radius/boom 10\n3 {word}") fails ParseError {
@@ -220,11 +232,12 @@ test "of a comment in the table and another mistake, the earlier is named" {
   expect mistake_in_table("10\n# no rows") == "line 4: {comment_mistake}"
 }
 
+const break_mistake =
+  "found a line break or a control character inside the line: " + "end each line with LF or CR LF"
+
 test "a line can't hide in a comment that ends with a carriage return alone" {
   expect mistake_in_table("10\n3 50\n# note\r5 -\n8 20") == "line 5: {comment_mistake}"
-  expect mistake_in("{units_lines}# note\rradius/boom 10\n3 50")
-    == "line 3: found a line break or a control character inside the line: "
-      + "end each line with LF or CR LF"
+  expect mistake_in("{units_lines}# note\rradius/boom 10\n3 50") == "line 3: {break_mistake}"
 
   // At either end of a line it hides nothing.
   expect mistake_in_table("10\r\r\n\r3 50\r") == "none"
@@ -234,10 +247,18 @@ test "a line can't hide in a comment that ends with a carriage return alone" {
 }
 
 // A word processor writes a vertical tab or U+2028 for Shift+Enter.
-test "a row can't hide in a comment that ends with another kind of line break" {
-  line_break = each("\u{b}", "\u{c}", "\u{85}", "\u{2028}", "\u{2029}")
-  text = "{units_lines}radius/boom 10\n3 50\n# note{line_break}5 -\n8 20"
-  expect parse(text) fails ParseError { line: some(5), .. }
+const other_line_breaks: List<Text> = ["\u{b}", "\u{c}", "\u{85}", "\u{2028}", "\u{2029}"]
+
+// The comment is above the heading, where it would be allowed but for its line break.
+test "a line can't hide in a comment that ends with another kind of line break" {
+  hidden = each("5 -", "interpolation: forbidden", "radius/boom 20")
+  text = "{units_lines}# note{each(other_line_breaks)}{hidden}\nradius/boom 10\n3 50"
+  expect mistake_in(text) == "line 3: {break_mistake}"
+}
+
+test "a comment below the heading is reported as that, even if it has a line break" {
+  expect mistake_in_table("10\n3 50\n# note{each(other_line_breaks)}5 -\n8 20")
+    == "line 5: {comment_mistake}"
 }
 
 test "a name or a comment can hold any character that keeps it on one line, and no other" {
