@@ -36,6 +36,11 @@ data Settings {
 
 type Stage = in_settings(Settings) | in_table(Chart, LengthUnit)
 
+// `text` has no white space at its ends.
+data Line { text: Str, words: List<Str> }
+
+fn Line.is_comment(self) -> Bool { not @words.is_empty() and @words[0].starts_with("#") }
+
 pub fn parse(text: Str) -> Chart fails ParseError {
   claim never panics
 
@@ -95,40 +100,37 @@ spec fn Settings.holds(self, lines: Lines) -> Bool {
     and setting(lines, "interpolation") == @interpolation?.name
 }
 
-fn Stage.read_line(edit self, line: Str) fails Problem {
+fn Stage.read_line(edit self, written: Str) fails Problem {
   claim every earlier: List<List<u8>> {
     if succeeds and (old self).holds(earlier) {
-      @holds(if chart_format.has_content(line) { earlier + [line] } else { earlier })
+      @holds(if chart_format.has_content(written) { earlier + [written] } else { earlier })
     }
   }
 
   claim every earlier: List<List<u8>> {
-    if (old self).holds(earlier) { succeeds == may_follow(earlier, line) }
+    if (old self).holds(earlier) { succeeds == may_follow(earlier, written) }
   }
 
-  // In the table, what looks like a comment may be a row that a spreadsheet spoiled with #REF!
-  words = line.words().list()
-  is_comment = not words.is_empty() and words[0].starts_with("#")
-  if is_comment and self is :in_table(..) { fail :comment_in_table }
-
-  // This may be shown as two lines, and the second would be lost if the first were a comment.
-  if has_break_or_control(line.trim()) { fail :break_or_control }
-  if words.is_empty() or is_comment { return }
+  // A line can have several mistakes, and only the first that's found is named. So the order of the
+  // checks, here and in `read_heading` and `read_row`, decides what the user is told.
+  line = Line { text: written.trim(), words: written.words().list() }
+  @check_nothing_hides(line)
+  if line.words.is_empty() or line.is_comment() { return }
 
   match edit self {
-    :in_settings(settings) => if words[0] == heading {
-      check_separators(line.trim())
-      self = start_table(settings, words[1..])
-    } else {
-      settings.read_line(line)
-    }
-    :in_table(so_far, length_unit) => {
-      radius = read_length(words[0], length_unit)
-      check_separators(line.trim())
-      cells = words[1..].map(read_cell)
-      so_far.add_row(radius, cells) catch e { fail :layout(e) }
-    }
+    :in_settings(settings) if line.words[0] == heading => self = read_heading(settings, line)
+    :in_settings(settings) => settings.read_line(written)
+    :in_table(so_far, length_unit) => read_row(edit so_far, length_unit, line)
   }
+}
+
+// Rejects a line in which a row or a setting could be lost, before any line is skipped.
+fn Stage.check_nothing_hides(self, line: Line) fails Problem {
+  // In the table, what looks like a comment may be a row that a spreadsheet spoiled with #REF!
+  if line.is_comment() and self is :in_table(..) { fail :comment_in_table }
+
+  // This may be shown as two lines, and the second would be lost if the first were a comment.
+  if has_break_or_control(line.text) { fail :break_or_control }
 }
 
 fn has_break_or_control(line: Str) -> Bool {
@@ -192,18 +194,31 @@ fn set_once<T: Owned>(edit setting: T?, key: Str, take value: T) fails Problem {
   setting = value
 }
 
-fn start_table(settings: Settings, boom_words: [Str]) -> Stage fails Problem {
+// Ends the settings, and starts the table.
+fn read_heading(settings: Settings, line: Line) -> Stage fails Problem {
+  check_separators(line.text)
   length_unit = settings.length_unit else fail :missing_setting("length unit")
   weight_unit = settings.weight_unit else fail :missing_setting("weight unit")
   interpolation = settings.interpolation else :forbidden  // Permission has to be express.
-  if boom_words.is_empty() { fail :no_booms }
 
+  boom_words = line.words[1..]
+  if boom_words.is_empty() { fail :no_booms }
   booms = boom_words.map(word => read_length(word, length_unit))
   empty = Chart.new(settings.name else "", weight_unit, interpolation, booms) catch e {
     fail :layout(e)
   }
 
   :in_table(empty, length_unit)
+}
+
+fn read_row(edit so_far: Chart, length_unit: LengthUnit, line: Line) fails Problem {
+  // The radius comes before the tabs, so that a line which isn't a row at all, such as a setting,
+  // isn't blamed on its tabs. The tabs come before the entries, so that a figure like 1 800 is
+  // named as that, and not as one entry too many.
+  radius = read_length(line.words[0], length_unit)
+  check_separators(line.text)
+  cells = line.words[1..].map(read_cell)
+  so_far.add_row(radius, cells) catch e { fail :layout(e) }
 }
 
 fn read_length(word: Str, unit: LengthUnit) -> Length fails Problem {
