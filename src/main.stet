@@ -51,8 +51,11 @@ Options is cli.Cli {
   set as "--set LENGTH"
 }
 
-const exit_accepted: u8 = 0
-const exit_refused: u8 = 1
+// The answer is yes if the lift is accepted or, for an envelope, if some boom will do.
+data Answer { report: Text, is_yes: Bool }
+
+const exit_yes: u8 = 0
+const exit_no: u8 = 1
 const exit_bad_input: u8 = 2
 const exit_output_lost: u8 = 3
 
@@ -170,21 +173,7 @@ fn main() -> u8 {
     io.printed() is some(out) and out == report.describe_envelope(chart, plan, found)
   }
 
-  // With a repeated option, only the last would count, and a weight would be silently dropped.
-  options = cli.read<Options>("liftcheck", reject_repeats: true, prints_help: false) catch e {
-    if e.reason != :help { return cli.report(e) }
-
-    // Help exits with 0, like an accepted lift, and -h is an easy slip for --hook.
-    if Env.args().size > 1 {
-      return io.report(exit_bad_input, "liftcheck: -h or --help can't go with other arguments")
-    }
-
-    return print_help(e.help)
-  }
-
-  if repeats_envelope() {
-    return io.report(exit_bad_input, "liftcheck: --envelope was given twice (see --help)")
-  }
+  options = read_options() catch reason { return stop_early(reason) }
 
   text = io.read_text(options.chart.path()) catch e {
     return io.report(exit_bad_input, "liftcheck: {e}")
@@ -194,17 +183,41 @@ fn main() -> u8 {
     return io.report(exit_bad_input, "liftcheck: {options.chart}: {system.unquoted_line("{e}")}")
   }
 
-  (answer, will_do) = if options.envelope {
-    survey_booms(chart, options)
-  } else {
-    check_lift(chart, options)
-  }
-
-  io.write_stdout(answer) catch e {
+  answer = if options.envelope { survey_booms(chart, options) } else { check_lift(chart, options) }
+  io.write_stdout(answer.report) catch e {
     return io.report(exit_output_lost, "liftcheck: the verdict couldn't be written: {e}")
   }
 
-  if will_do { exit_accepted } else { exit_refused }
+  if answer.is_yes { exit_yes } else { exit_no }
+}
+
+// Why a command line gives no lift or plan to work on.
+type EarlyStop = help(List<LogLine>) | help_among_others | envelope_twice | rejected(cli.Error)
+
+fn read_options() -> Options fails EarlyStop {
+  // With a repeated option, only the last would count, and a weight would be silently dropped.
+  options = cli.read<Options>("liftcheck", reject_repeats: true, prints_help: false) catch e {
+    if e.reason != :help { fail :rejected(e) }
+
+    // Help exits with 0, like an accepted lift, and -h is an easy slip for --hook.
+    if Env.args().size > 1 { fail :help_among_others }
+    fail :help(e.help)
+  }
+
+  if repeats_envelope() { fail :envelope_twice }
+  options
+}
+
+// Prints the help or the mistake, and returns the exit code.
+fn stop_early(reason: EarlyStop) -> u8 {
+  match reason {
+    :help(lines) => print_help(lines)
+    :help_among_others =>
+      io.report(exit_bad_input, "liftcheck: -h or --help can't go with other arguments")
+    :envelope_twice =>
+      io.report(exit_bad_input, "liftcheck: --envelope was given twice (see --help)")
+    :rejected(e) => cli.report(e)
+  }
 }
 
 fn print_help(lines: [LogLine]) -> u8 {
@@ -227,8 +240,7 @@ fn choice_of<T: Copy>(option: T?) -> Choice<T> {
   if option is some(value) { :given(value) } else { :left_out }
 }
 
-// Returns the report, and whether the lift is accepted.
-fn check_lift(chart: Chart, options: Options) -> (Text, Bool) {
+fn check_lift(chart: Chart, options: Options) -> Answer {
   planned = Lift {
     boom: options.boom else panic("a single check has a boom length"),
     radius: options.radius else panic("a single check has a radius"),
@@ -239,18 +251,17 @@ fn check_lift(chart: Chart, options: Options) -> (Text, Bool) {
   }
 
   verdict = lift.assess(chart, planned)
-  (report.describe(chart, planned, verdict), verdict.is_accepted())
+  Answer { report: report.describe(chart, planned, verdict), is_yes: verdict.is_accepted() }
 }
 
-// Returns the report, and whether some boom will do.
-fn survey_booms(chart: Chart, options: Options) -> (Text, Bool) {
+fn survey_booms(chart: Chart, options: Options) -> Answer {
   claim envelope.survey.calls.size == 1
   claim any envelope.survey(_, _) returned found {
-    result.1 == any reach in found.reaches { reach.will_do }
+    result.is_yes == any reach in found.reaches { reach.will_do }
   }
 
   claim any envelope.survey(surveyed, plan) returned found {
-    result.0 == report.describe_envelope(surveyed, plan, found)
+    result.report == report.describe_envelope(surveyed, plan, found)
   }
 
   plan = Plan {
@@ -267,5 +278,5 @@ fn survey_booms(chart: Chart, options: Options) -> (Text, Bool) {
   }
 
   found = envelope.survey(chart, plan)
-  (report.describe_envelope(chart, plan, found), found.usable_count() > 0)
+  Answer { report: report.describe_envelope(chart, plan, found), is_yes: found.usable_count() > 0 }
 }
