@@ -1,4 +1,6 @@
 // The liftcheck command: reads a chart, and prints the verdict on one lift or a load's envelope.
+part main_claims
+
 must only panic explicitly
 
 import cli
@@ -59,119 +61,34 @@ const exit_no: u8 = 1
 const exit_bad_input: u8 = 2
 const exit_output_lost: u8 = 3
 
-spec fn asks_for(options: Options, planned: Lift) -> Bool {
-  planned.boom == options.boom
-    and planned.radius == options.radius
-    and planned.load == options.load.weight
-    and planned.hook == options.hook.weight
-    and planned.rigging == options.rigging.weight
-    and planned.site_limit.if_given() == options.limit
-}
-
-spec fn asks_for_envelope(options: Options, plan: Plan) -> Bool {
-  options.envelope
-    and plan.load == options.load.weight
-    and plan.hook == options.hook.weight
-    and plan.rigging == options.rigging.weight
-    and plan.site_limit.if_given() == options.limit
-    and plan.boom.if_given() == options.boom
-    and plan.move?.pick == options.pick
-    and plan.move?.set == options.set
-}
-
-spec fn is_envelope() -> Bool {
-  any cli.read<Options>(_, _, _, _, _) returned options { options.envelope }
-}
-
-spec fn is_in_file(chart: Chart, options: Options) -> Bool {
-  any io.read_text(path, _) returned text {
-    path == options.chart.path()
-      and chart_format.is_well_formed(text.lines())
-      and chart_format.describes(chart_format.content(text.lines()), chart)
-  }
-}
-
-spec fn has_clear_weights(options: Options) -> Bool {
-  every given in [options.load, options.hook, options.rigging] {
-    not written_weight.is_unclear(given.text)
-  }
-}
-
-// One argument can't describe a lift, so the exit code can't be taken for a verdict on one.
-spec fn asks_only_for_help() -> Bool {
-  (any cli.read<Options> failed e { e.reason == :help })
-    and (last Env.args() returned args and args.size <= 1)
-}
-
+// The terms that these claims use are defined in main_claims.stet.
 fn main() -> u8 {
-  // Without --envelope, the only lift that's assessed is the one in the options, on the chart in
-  // their file. With it, the same goes for the only plan that's surveyed.
+  // It works out just what was asked. An envelope calls `assess` at many radii, so the claims on
+  // those calls apply only to a single check. `survey`'s own claims tie its answer to `assess`.
   claim is_envelope() or lift.assess.calls.size <= 1
   claim envelope.survey.calls.size <= 1
-  claim before chart_text.parse(text) {
-    any io.read_text(_, _) returned contents { text == contents }
-  }
-
-  claim before lift.assess(chart, planned) {
-    is_envelope() or any cli.read<Options>(_, _, _, _, _) returned options {
-      asks_for(options, planned) and is_in_file(chart, options)
-    }
-  }
-
-  claim before envelope.survey(chart, plan) {
-    any cli.read<Options>(_, _, _, _, _) returned options {
-      asks_for_envelope(options, plan) and is_in_file(chart, options)
-    }
-  }
-
-  // There's no verdict or envelope for a weight whose point could mark thousands.
-  claim before lift.assess(_, planned) {
-    is_envelope() or any cli.read<Options>(_, _, _, _, _) returned options {
-      asks_for(options, planned) and has_clear_weights(options)
-    }
-  }
-
-  claim before envelope.survey(_, plan) {
-    any cli.read<Options>(_, _, _, _, _) returned options {
-      asks_for_envelope(options, plan) and has_clear_weights(options)
-    }
-  }
+  claim before chart_text.parse(text) { was_read(text) }
+  claim before lift.assess(chart, planned) { is_envelope() or is_lift_asked_for(chart, planned) }
+  claim before envelope.survey(chart, plan) { is_plan_asked_for(chart, plan) }
 
   // The exit code tells what happened, and nothing quits before it's returned.
   claim Exit.quit never called
   claim result <= 3
-  claim if result == 0 and not is_envelope() {
-    lift.assess returned :accepted(_) or asks_only_for_help()
-  }
-
-  claim if result == 1 and not is_envelope() { lift.assess returned :overloaded(_) | :unrated(_) }
-  claim result > 1 or not is_envelope() or any envelope.survey(_, _) returned found {
-    (result == 0) == any reach in found.reaches { reach.will_do }
-  }
-
-  claim (result == 2)
-    == ((cli.read failed _ and not asks_only_for_help())
-      or repeats_envelope returned true
-      or io.read_text failed _
-      or chart_text.parse failed _)
+  claim if result <= 1 { is_envelope() or matches_verdict(result) }
+  claim if result <= 1 { not is_envelope() or matches_envelope(result) }
+  claim (result == 2) == has_bad_input()
   claim (result == 3) == (io.write_stdout failed _)
 
-  // Lost output can't go unnoticed. Console's is only written later, and cli.report uses that for
-  // the help.
+  // What's printed is the report, and it can't be lost unnoticed. Console's output is only written
+  // later, and cli.report uses that for the help.
   claim if result <= 1 { io.write_stdout returned _ }
+  claim if result <= 1 {
+    is_envelope() or asks_only_for_help() or has_printed_verdict()
+  }
+
+  claim if result <= 1 { not is_envelope() or has_printed_envelope() }
   claim never uses Console except [cli.read, cli.report, io.write_stdout]
   claim before cli.report(e) { e.reason != :help }
-
-  // What's printed is the report on that verdict or envelope.
-  claim if result <= 1 and not asks_only_for_help() and not is_envelope() {
-    any lift.assess(chart, planned) returned verdict {
-      io.printed() is some(out) and out == report.describe(chart, planned, verdict)
-    }
-  }
-
-  claim result > 1 or not is_envelope() or any envelope.survey(chart, plan) returned found {
-    io.printed() is some(out) and out == report.describe_envelope(chart, plan, found)
-  }
 
   options = read_options() catch reason { return stop_early(reason) }
 
@@ -240,6 +157,7 @@ fn choice_of<T: Copy>(option: T?) -> Choice<T> {
   if option is some(value) { :given(value) } else { :left_out }
 }
 
+// This needs no claims of its own, since the prover reads its code when it proves main's.
 fn check_lift(chart: Chart, options: Options) -> Answer {
   planned = Lift {
     boom: options.boom else panic("a single check has a boom length"),
@@ -254,6 +172,8 @@ fn check_lift(chart: Chart, options: Options) -> Answer {
   Answer { report: report.describe(chart, planned, verdict), is_yes: verdict.is_accepted() }
 }
 
+// The prover reads this too, so main's proof doesn't depend on these claims. They add what main's
+// leave out: that there's exactly one survey and a true answer, even if that's then never written.
 fn survey_booms(chart: Chart, options: Options) -> Answer {
   claim envelope.survey.calls.size == 1
   claim any envelope.survey(_, _) returned found {
