@@ -16,7 +16,6 @@ None.
 10. A site limit or a boom length that's mistyped is never silently dropped, by the command or the library.
 
 ## Other rules
-- No safety factor is applied, other than a site limit that's given.
 - Permission to interpolate covers both the boom length and the radius. If a maker permits only one, mark the chart as forbidding it.
 - A site limit is written as digits and then `%`, so `85.0%`, `+85%` and `85 %` are mistakes.
 - A site limit of 100% is reported like any other. So is a lift that's over both its site limit and the chart's capacity.
